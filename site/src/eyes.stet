@@ -1,0 +1,68 @@
+// Learns from someone's matches which ghost each color leaves for them.
+import json { Json }
+import ./color { Rgb, Tint }
+
+// A ghost that's still there after a minute is recorded as lasting a minute.
+pub const longest_fade_ms = 60_000
+
+pub type FadeMs = Int where 0 <= it <= longest_fade_ms
+
+// The color that was stared at, the swatch that matched its ghost, and how long the ghost lasted.
+pub data Match { stared_at: Rgb, ghost: Rgb, fade_ms: FadeMs }
+pub Match is Json
+
+// Until we know better, a ghost is the exact opposite of its color, and this much as strong.
+const assumed_strength = 0.35
+const assumed_fade_ms = 8000
+
+// The assumption counts for this much of a match at the very same hue.
+const assumption_weight = 0.03
+
+// This sets how far a match's lesson spreads. It counts half at 24 degrees from its own hue.
+const hue_focus = 8.0
+
+// However far off its hue, a match still says something about how strong someone's ghosts are.
+const least_weight = 0.01
+
+// What one match teaches. Its ghost is `along` times its color, plus `across` times that color
+// turned a quarter of the way round the hue circle.
+type Lesson { hue: F64, along: F64, across: F64 }
+
+pub type Eyes { lessons: List<Lesson> }
+
+pub fn Eyes.new(matches: [Match]) -> Eyes { Eyes { lessons: matches.filter_map(lesson_from) } }
+
+// Gray has no hue, so a match to it teaches nothing.
+fn lesson_from(matched: Match) -> Lesson? {
+  (seen, ghost) = (matched.stared_at.tint(), matched.ghost.tint())
+  size = F64(seen.squared_distance(color.no_tint))
+  if size == 0.0 { return none }
+  Lesson {
+    hue: seen.hue(),
+    along: F64(seen.a * ghost.a + seen.b * ghost.b) / size,
+    across: F64(seen.a * ghost.b - seen.b * ghost.a) / size,
+  }
+}
+
+// Predicts a color's ghost by averaging the lessons, and heeding most those of the nearest hues.
+pub fn Eyes.ghost_of(self, paint: Rgb) -> Tint {
+  seen = paint.tint()
+  hue = seen.hue()
+  var total = assumption_weight, along = -assumed_strength * assumption_weight, across = 0.0
+  for lesson in @lessons {
+    weight = least_weight + (hue_focus * ((hue - lesson.hue).cos() - 1.0)).exp()
+    total += weight
+    along += weight * lesson.along
+    across += weight * lesson.across
+  }
+
+  (a, b) = (F64(seen.a), F64(seen.b))
+  Tint.rounded((along * a - across * b) / total, (along * b + across * a) / total)
+}
+
+// The median time that the ghosts lasted. A match that was left gray had no ghost to time.
+pub fn usual_fade_ms(matches: [Match]) -> Int {
+  times = matches.filter(it => it.ghost != color.neutral).map(it => Int(it.fade_ms)).sorted()
+  if times.is_empty() { return assumed_fade_ms }
+  (times[(times.size - 1) / 2] + times[times.size / 2]) / 2
+}
