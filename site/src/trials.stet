@@ -1,0 +1,35 @@
+// The patches that are stared at, and the order that they come in.
+import ./color { Rgb }
+import ./eyes { Match }
+
+pub const round_size = 6
+
+pub type Shape = heart | star | flower | drop | leaf | gem
+
+pub data Patch { name: Text, color: Rgb, shape: Shape }
+
+// Twelve vivid colors, each as light as the blank screen. Either half goes evenly round the hue
+// circle, in long strides, so that what's left of one ghost can't pass for the next.
+pub const patches: List<Patch> = [
+  Patch { name: "Coral", color: color.hex(0xff8386), shape: :heart },
+  Patch { name: "Green", color: color.hex(0x5ecb43), shape: :leaf },
+  Patch { name: "Blue", color: color.hex(0x7daeff), shape: :drop },
+  Patch { name: "Gold", color: color.hex(0xe1a102), shape: :star },
+  Patch { name: "Teal", color: color.hex(0x05c5cd), shape: :gem },
+  Patch { name: "Orchid", color: color.hex(0xe47dfb), shape: :flower },
+  Patch { name: "Orange", color: color.hex(0xff8a3f), shape: :star },
+  Patch { name: "Jade", color: color.hex(0x04cb9f), shape: :leaf },
+  Patch { name: "Violet", color: color.hex(0xad9eff), shape: :flower },
+  Patch { name: "Olive", color: color.hex(0xb5b604), shape: :gem },
+  Patch { name: "Azure", color: color.hex(0x04bef9), shape: :drop },
+  Patch { name: "Pink", color: color.hex(0xff78be), shape: :heart },
+]
+
+// The first of the patches that have been matched the fewest times.
+pub fn next_patch(matches: [Match]) -> Patch {
+  patches.min_by(patch => matches.count(it => it.stared_at == patch.color))
+    else panic("there are no patches")
+}
+
+// How many matches of the current round have been made.
+pub fn made_this_round(matches: [Match]) -> Int { matches.size % round_size }
