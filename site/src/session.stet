@@ -1,0 +1,142 @@
+// Decides what's on the screen, and when it may change. The page draws a session's screen, and has
+// no other way to change it.
+import ./color { Rgb }
+import ./eyes { FadeMs, Match }
+import ./scene { Look, Scene }
+import ./trials { Patch }
+
+pub const steady_ms = 500
+pub const rest_ms = 8000
+const patch_stare_ms = 15_000
+const landscape_stare_ms = 20_000
+
+// What's stared at.
+pub type Subject = patch(Patch) | landscape(Scene)
+
+pub type Screen =
+  | welcome
+  | studio(Scene, Look)
+  | paused(Subject)
+  | resting(Subject)
+  | staring(Subject)
+  | matching(Patch)
+  | reviewing(Patch, FadeMs)
+  | blooming(Scene)
+
+// `age_ms` is how long the screen has been showing, up to a minute. `queued` is a screen that has
+// been asked for, which comes as soon as this one has been steady for long enough.
+pub type Session {
+  pub readonly screen: Screen = :welcome,
+  pub readonly age_ms: FadeMs = 0,
+  pub readonly queued: Screen? = none,
+}
+  claim if @queued is some(next) { may_follow(@screen, @age_ms, next) }
+  // Nothing flashes, since a screen never gives way in its first half second.
+  claim every method {
+    if @screen != old @screen { old @age_ms >= 500 and @age_ms == 0 }
+  }
+  claim every method {
+    if @screen != old @screen { may_follow(old @screen, old @age_ms, @screen) }
+  }
+
+// A stare comes only after a whole rest, and the rest of a trial is about what was stared at.
+spec fn may_follow(was: Screen, age_ms: Int, next: Screen) -> Bool {
+  match next {
+    :staring(subject) => was == :resting(subject) and age_ms >= 8000
+    :matching(patch) => was == :staring(:patch(patch)) and age_ms >= 15_000
+    :blooming(scene) => was == :staring(:landscape(scene)) and age_ms >= 20_000
+    :reviewing(patch, fade_ms) => was == :matching(patch) and fade_ms <= age_ms
+    else => true
+  }
+}
+
+// The other screens are steps of a trial or a viewing, and come only in their turn.
+pub fn Screen.is_free_to_enter(self) -> Bool {
+  self is :welcome | :studio(_, _) | :paused(_) | :resting(_)
+}
+
+// How long a screen lasts, if it ends by itself.
+pub fn Screen.duration_ms(self) -> Int? {
+  match self {
+    :resting(_) => rest_ms
+    :staring(:patch(_)) => patch_stare_ms
+    :staring(:landscape(_)) => landscape_stare_ms
+    else => none
+  }
+}
+
+fn Screen.successor(self) -> Screen? {
+  match self {
+    :resting(subject) => :staring(subject)
+    :staring(:patch(patch)) => :matching(patch)
+    :staring(:landscape(scene)) => :blooming(scene)
+    else => none
+  }
+}
+
+pub fn Session.new(first: Screen) -> Session {
+  proved require first.is_free_to_enter()
+
+  Session { screen: first }
+}
+
+// Lets a frame's time pass. This is the only place where the screen changes.
+pub fn Session.advance(edit self, ms: u8) {
+  // The age never runs ahead of the time that has really passed.
+  claim @age_ms <= old @age_ms + ms
+
+  // Nobody is kept waiting once the screen has been steady.
+  claim if old @age_ms >= 500 and old @queued is some(next) { @screen == next }
+
+  if @due() is some(next) {
+    self = Session { screen: next }
+  } else {
+    @age_ms = min(@age_ms + ms, eyes.longest_fade_ms)
+  }
+}
+
+fn Session.due(self) -> Screen? {
+  if @age_ms < steady_ms { return none }
+  if @queued is some(next) { return next }
+  if @age_ms < (try @screen.duration_ms()) { return none }
+  @screen.successor()
+}
+
+// Asks for a screen, in place of any that was asked for before.
+pub fn Session.go(edit self, next: Screen) {
+  proved require next.is_free_to_enter()
+  claim @queued == next
+
+  @queued = next
+}
+
+// Whether a press counts as an answer to this screen. One that comes sooner is the second half of a
+// double press, and was meant for the screen before.
+pub fn Session.is_listening(self) -> Bool { @queued is none and @age_ms >= steady_ms }
+
+pub fn Session.mark_fade(edit self) {
+  if @is_listening() and @screen is :matching(patch) { @queued = :reviewing(patch, @age_ms) }
+}
+
+// A rest, a stare or a ghost is spoiled if the person has been looking at something else.
+pub fn Session.interrupt(edit self) {
+  if @queued is not none { return }
+  match @screen {
+    :resting(subject) | :staring(subject) => @queued = :paused(subject)
+    :matching(patch) => @queued = :paused(:patch(patch))
+    else => {}
+  }
+}
+
+// The match to store. There's none once another screen has been asked for, so it's stored once.
+pub fn Session.finished_match(self, ghost: Rgb) -> Match? {
+  claim match @screen {
+    :reviewing(patch, fade_ms) if @queued is none and @age_ms >= 500 => result
+      == Match { stared_at: patch.color, ghost, fade_ms }
+    else => result is none
+  }
+
+  :reviewing(patch, fade_ms) = @screen else return none
+  if not @is_listening() { return none }
+  Match { stared_at: patch.color, ghost, fade_ms }
+}

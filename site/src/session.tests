@@ -1,0 +1,97 @@
+const coral = trials.patches[0]
+const green = trials.patches[1]
+const teal_ghost = color.hex(0x90b8b4)
+
+// Frames come every 100 ms here, and a change of screen takes one of its own.
+fn run(edit session: Session, ms: Int) {
+  for _ in 0..ms / 100 { session.advance(100) }
+}
+
+fn matching_coral() -> Session {
+  var session = Session(:resting(:patch(coral)))
+  run(edit session, 23_200)
+  session
+}
+
+test "a trial is a rest, a stare, and then a match" {
+  var session = Session(:resting(:patch(coral)))
+  run(edit session, 8000)
+  expect session.screen == :resting(:patch(coral))
+  run(edit session, 15_100)
+  expect session.screen == :staring(:patch(coral))
+  run(edit session, 4300)
+  expect session.screen == :matching(coral)
+  session.mark_fade()
+  run(edit session, 600)
+  expect session.finished_match(teal_ghost)
+    == Match { stared_at: coral.color, ghost: teal_ghost, fade_ms: 4200 }
+}
+
+test "a landscape is stared at for 20 seconds, and then stays gray" {
+  var session = Session(:resting(:landscape(Scene {})))
+  run(edit session, 28_100)
+  expect session.screen == :staring(:landscape(Scene {}))
+  run(edit session, 100_000)
+  expect session.screen == :blooming(Scene {})
+}
+
+test "a ghost that's never marked waits, and counts as lasting a minute" {
+  var session = matching_coral()
+  run(edit session, 90_000)
+  session.mark_fade()
+  run(edit session, 100)
+  expect session.screen == :reviewing(coral, 60_000)
+}
+
+test "an interrupted match has to be started again" {
+  var session = matching_coral()
+  session.interrupt()
+  run(edit session, 30_000)
+  expect session.screen == :paused(:patch(coral))
+}
+
+test "an interruption doesn't lose a fade that has been marked" {
+  var session = matching_coral()
+  run(edit session, 3000)
+  session.mark_fade()
+  session.interrupt()
+  run(edit session, 100)
+  session.interrupt()
+  run(edit session, 1000)
+  expect session.screen == :reviewing(coral, 3000)
+}
+
+type Move = wait(u8) | begin_coral | begin_green | leave | mark | interrupt
+
+// This keeps a clock of its own, and judges the session only by what it shows.
+test "whatever is pressed, screens are steady and a match is of the last color shown" (
+  moves: List<Move>,
+) {
+  var session = Session(:resting(:patch(coral)))
+  var shown = copy session.screen, shown_ms = 0, last_color: Rgb? = none
+  for move in moves {
+    match move {
+      :wait(_) => {}
+      :begin_coral => session.go(:resting(:patch(coral)))
+      :begin_green => session.go(:resting(:patch(green)))
+      :leave => session.go(:welcome)
+      :mark => session.mark_fade()
+      :interrupt => session.interrupt()
+    }
+
+    for _ in 0..(if move is :wait(frames) { Int(frames) } else { 1 }) {
+      session.advance(200)
+      shown_ms += 200
+      if session.screen == shown { continue }
+      expect shown_ms >= 500
+      if session.screen is :staring(:patch(patch)) {
+        expect shown is :resting(_) and shown_ms >= 8000
+        last_color = patch.color
+      }
+
+      (shown, shown_ms) = (session.screen, 0)
+    }
+
+    if session.finished_match(teal_ghost) is some(made) { expect made.stared_at == last_color }
+  }
+}
