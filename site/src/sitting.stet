@@ -1,0 +1,43 @@
+// The state of this visit, and what the person can do to it.
+import ./session { Screen, Session, Subject }
+import ./swatch { Swatch }
+import ./trials
+
+var session = Session(:welcome)
+var swatch = Swatch()
+
+pub live screen = @session.screen
+pub live age_ms = @session.age_ms
+pub live swatch_color = @swatch.shown.on_field()
+
+// On other screens there's nothing to time, and the page takes no frames.
+live needs_frames =
+  not @session.is_listening() or @screen is not (:welcome | :studio(_, _) | :paused(_))
+
+task keep_time {
+  run while @needs_frames
+
+  var last_frame = (await Window.next_frame()).to_int_clamped()
+  loop {
+    now = (await Window.next_frame()).to_int_clamped()
+
+    // A longer gap means that the page wasn't being shown, so most of it doesn't count.
+    ms = u8((now - last_frame).clamp(0, 255))
+    last_frame = now
+    @session.advance(ms)
+    if @screen is :resting(_) { @swatch = Swatch() } else { @swatch.glide(ms) }
+  }
+}
+
+task notice_absence {
+  loop {
+    await Window.wait_for(["visibilitychange"])
+    if not Window.is_visible() { @session.interrupt() }
+  }
+}
+
+pub fn begin(subject: Subject) { @session.go(:resting(subject)) }
+
+pub fn begin_next_trial() { begin(:patch(trials.next_patch([]))) }
+
+pub fn leave() { @session.go(:welcome) }

@@ -1,0 +1,74 @@
+/* The rows have fixed sizes, so that the dot never moves while someone is staring at it. */
+.stage {
+  position: fixed;
+  inset: 0;
+  display: grid;
+  grid-template: 3.5rem minmax(0, 1fr) 12rem / minmax(0, 1fr);
+  color: #222;
+  outline: none;
+  user-select: none;
+}
+
+header {
+  display: flex;
+  align-items: center;
+  justify-content: space-between;
+  padding: 0 1.25rem;
+}
+
+.field {
+  position: relative;
+  touch-action: none;
+  container-type: size;
+}
+
+.field > :global(*) {
+  position: absolute;
+  inset: 0;
+  margin: auto;
+}
+
+.field > :global(canvas) {
+  width: min(100cqw, 225cqh, 60rem);
+}
+
+.dot {
+  width: clamp(26px, 4cqw, 40px);
+  rotate: -90deg;
+}
+
+.center {
+  fill: #111;
+  stroke: #fff;
+  stroke-width: 1.5;
+}
+
+.ring {
+  fill: none;
+  stroke: #444;
+  stroke-width: 2;
+}
+
+footer {
+  display: flex;
+  align-items: start;
+  justify-content: center;
+  gap: 2rem;
+  padding: 0.75rem 1rem;
+  text-align: center;
+}
+
+h1 {
+  margin: 0 0 0.25rem;
+  font-size: 1.5rem;
+}
+
+p {
+  margin: 0;
+}
+
+.controls {
+  display: grid;
+  justify-items: center;
+  gap: 0.875rem;
+}
