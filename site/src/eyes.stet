@@ -66,3 +66,8 @@ pub fn usual_fade_ms(matches: [Match]) -> Int {
   if times.is_empty() { return assumed_fade_ms }
   (times[(times.size - 1) / 2] + times[times.size / 2]) / 2
 }
+
+pub fn in_seconds(fade_ms: Int) -> Text {
+  if fade_ms >= longest_fade_ms { return "a minute or more" }
+  "{(F64(fade_ms) / 1000.0).to_fixed(1)} s"
+}

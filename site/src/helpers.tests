@@ -1,10 +1,19 @@
 // Steps and questions that the page tests share.
+import json { Json }
 import test_tabs { BrowserTab, becomes_true, css, open_blank_tab, wait }
 import ./color { Rgb }
+import ./eyes { Match }
+
+data Saved { matches: List<Match> }
+Saved is Json
 
 // A low frame rate makes the long stares quick to test.
-pub fn open_page() -> BrowserTab {
+pub fn open_page(matches: [Match] = []) -> BrowserTab {
   tab = open_blank_tab()
+  if not matches.is_empty() {
+    tab.store(:local, "notebook", json.encode(Saved { matches }))
+  }
+
   tab.set_frame_rate(5)
   tab.visit("/")
   tab
@@ -27,3 +36,23 @@ pub fn color_in(tab: BrowserTab, canvas: Str, across: F64, down: F64) -> Rgb? {
 }
 
 pub fn patch_color(tab: BrowserTab) -> Rgb? { color_in(tab, css(".field canvas"), 0.3, 0.5) }
+
+pub fn swatch_color(tab: BrowserTab) -> Rgb? { color_in(tab, css(".field canvas"), 0.7, 0.5) }
+
+pub fn saved_matches(tab: BrowserTab) -> List<Match> {
+  text = tab.stored(:local, "notebook") else return []
+  (json.try_decode<Saved>(text) else panic("the notebook can't be read")).matches
+}
+
+// Opens the page, and goes as far as the first ghost.
+pub fn open_first_ghost() -> BrowserTab {
+  tab = open_page()
+  tab.click("Find my ghost colors")
+  reach(tab, "Match the ghost")
+  tab
+}
+
+pub fn mark_fade(tab: BrowserTab) {
+  tab.press("space")
+  wait(1s)
+}

@@ -1,13 +1,16 @@
 // The state of this visit, and what the person can do to it.
+import ./notebook
 import ./session { Screen, Session, Subject }
 import ./swatch { Swatch }
-import ./trials
+import ./trials { Patch }
 
 var session = Session(:welcome)
 var swatch = Swatch()
 
 pub live screen = @session.screen
 pub live age_ms = @session.age_ms
+pub live is_adjusting = @screen is :matching(_) | :reviewing(_, _)
+pub live swatch_aim = @swatch.aim
 pub live swatch_color = @swatch.shown.on_field()
 
 // On other screens there's nothing to time, and the page takes no frames.
@@ -38,6 +41,32 @@ task notice_absence {
 
 pub fn begin(subject: Subject) { @session.go(:resting(subject)) }
 
-pub fn begin_next_trial() { begin(:patch(trials.next_patch([]))) }
+pub fn begin_next_trial() { begin(:patch(trials.next_patch(notebook.matches))) }
 
 pub fn leave() { @session.go(:welcome) }
+
+pub fn aim_swatch(a: F64, b: F64) {
+  if @is_adjusting { @swatch.aim_at(a, b) }
+}
+
+pub fn nudge_swatch(a: Int, b: Int) { aim_swatch(F64(@swatch.aim.a + a), F64(@swatch.aim.b + b)) }
+
+// Takes the stage's next step.
+pub fn proceed() {
+  match @screen {
+    :matching(_) => @session.mark_fade()
+    :reviewing(_, _) => keep_match()
+    :paused(subject) => begin(subject)
+    else => {}
+  }
+}
+
+fn keep_match() {
+  made = @session.finished_match(@swatch.chosen()) else return
+  notebook.add(made)
+  if trials.made_this_round(notebook.matches) == 0 { leave() } else { begin_next_trial() }
+}
+
+pub fn redo(patch: Patch) {
+  if @session.is_listening() { begin(:patch(patch)) }
+}

@@ -49,26 +49,10 @@ header {
   stroke-width: 2;
 }
 
-footer {
-  display: flex;
-  align-items: start;
-  justify-content: center;
-  gap: 2rem;
-  padding: 0.75rem 1rem;
-  text-align: center;
-}
-
-h1 {
-  margin: 0 0 0.25rem;
-  font-size: 1.5rem;
+.adjusting {
+  cursor: move;
 }
 
 p {
   margin: 0;
-}
-
-.controls {
-  display: grid;
-  justify-items: center;
-  gap: 0.875rem;
 }

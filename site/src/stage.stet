@@ -1,24 +1,93 @@
 // The gray screen on which all the staring is done. Its dot stays in one place throughout.
 import ./canvas { Canvas }
-import ./color
+import ./color { Tint }
 import ./drawing { Drawing }
+import ./guidance { Guidance }
+import ./notebook
 import ./session { Screen }
 import ./sitting
 import ./trial_art
+import ./trials
+
+// How far the swatch's tint moves for an arrow key, and for a drag of one pixel.
+const key_step = 8
+const drag_step = 0.6
 
 pub view Stage() {
+  <main
+    class="stage light"
+    style.background-color={color.neutral.to_color()}
+    tabindex="-1"
+    autofocus
+    on.keydown={press(event)}
+  >
+    <header>
+      <p>{progress()}</p>
+      <button class="ghost" aria-keyshortcuts="Escape" on.click={sitting.leave()}>"Stop"</button>
+    </header>
+    <Field/>
+    <Guidance/>
+  </main>
+}
+
+fn press(event: KeyEvent) {
+  if event.ctrl or event.alt or event.meta { return }
+  match event.key {
+    "ArrowLeft" => sitting.nudge_swatch(-key_step, 0)
+    "ArrowRight" => sitting.nudge_swatch(key_step, 0)
+    "ArrowUp" => sitting.nudge_swatch(0, key_step)
+    "ArrowDown" => sitting.nudge_swatch(0, -key_step)
+    "Escape" => sitting.leave()
+
+    // A button that has the focus takes Space for itself.
+    " " if event.target_is_self => if not event.repeat { sitting.proceed() }
+    else => return
+  }
+
+  event.prevent_default()
+}
+
+fn progress() -> Text {
+  "Ghost {trials.made_this_round(notebook.matches) + 1} of {trials.round_size}"
+}
+
+// Where a drag began, and what the swatch was then.
+data Grip { pointer: Int, x: F64, y: F64, aim: Tint }
+
+// The field works like a trackpad, so the swatch can be adjusted without a glance at the pad.
+view Field() {
+  var grip: Grip? = none
   live drawing = drawing_of(sitting.screen)
 
-  <main class="stage light" style.background-color={color.neutral.to_color()}>
-    <header>
-      <button class="ghost" on.click={sitting.leave()}>"Stop"</button>
-    </header>
-    <div class="field">
-      <Canvas drawing={@drawing} aria-label={description_of(sitting.screen)}/>
-      <Dot/>
-    </div>
-    <footer><Guidance/></footer>
-  </main>
+  fn drag(event: PointerEvent) {
+    held = @grip else return
+    if event.id != held.pointer { return }
+    sitting.aim_swatch(
+      F64(held.aim.a) + (event.x - held.x) * drag_step,
+      F64(held.aim.b) - (event.y - held.y) * drag_step,
+    )
+  }
+
+  // A drag that's begun during the stare, to be ready, counts from where the pointer is at its end.
+  fn move(event: PointerEvent) {
+    if sitting.is_adjusting { drag(event) } else if @grip is not none { take_hold(event) }
+  }
+
+  fn take_hold(event: PointerEvent) {
+    @grip = Grip { pointer: event.id, x: event.x, y: event.y, aim: sitting.swatch_aim }
+  }
+
+  <div
+    class="field"
+    class.adjusting={sitting.is_adjusting}
+    on.pointerdown={if event.button == 0 { take_hold(event) }}
+    on.pointermove={move(event)}
+    on.pointerup={@grip = none}
+    on.pointercancel={@grip = none}
+  >
+    <Canvas drawing={@drawing} aria-label={description_of(sitting.screen)}/>
+    <Dot/>
+  </div>
 }
 
 fn drawing_of(screen: Screen) -> Drawing {
@@ -47,27 +116,4 @@ view Dot() {
     }
     <circle class="center" r="5"/>
   </svg>
-}
-
-view Guidance() {
-  match sitting.screen {
-    :resting(_) => <Words title="Rest your eyes">
-      "When the ring runs out, hold your gaze on the dot."
-    </Words>
-    :staring(_) => <Words title="Keep your eyes on the dot">
-      "Blink if you need to, but don't look away."
-    </Words>
-    :paused(subject) => <div class="controls">
-      <Words title="Paused">"You were away, so this one will start again from its rest."</Words>
-      <button class="primary" on.click={sitting.begin(subject)}>"Start again"</button>
-    </div>
-    else => {}
-  }
-}
-
-view Words(title: Str, children: view()) {
-  <div class="words" role="status">
-    <h1>{title}</h1>
-    <p>children()</p>
-  </div>
 }

@@ -1,0 +1,62 @@
+// The words and the controls under the stage's dot.
+import ./color
+import ./eyes
+import ./notebook
+import ./pad { Pad }
+import ./session { Screen }
+import ./sitting
+
+pub view Guidance() {
+  live words = words_for(sitting.screen)
+
+  <footer class.has-pad={sitting.is_adjusting}>
+    if sitting.is_adjusting { <Pad/> }
+    <div class="controls">
+      <div role="status">
+        <h1>{@words.0}</h1>
+        <p>{@words.1}</p>
+      </div>
+      <div class="row"><Buttons/></div>
+    </div>
+  </footer>
+}
+
+// A title and a sentence. Nobody can read while they stare, so a rest says what's coming.
+fn words_for(screen: Screen) -> (Text, Text) {
+  match screen {
+    :resting(_) if notebook.matches.is_empty() => (
+      "Rest your eyes",
+      "A shape is coming. Look only at the dot. When the shape goes, keep looking, "
+        + "and drag until the swatch on the right matches the ghost on the left.",
+    )
+    :resting(_) => ("Rest your eyes", "When the ring runs out, hold your gaze on the dot.")
+    :staring(_) => ("Keep your eyes on the dot", "Blink if you need to, but don't look away.")
+    :matching(_) => ("Match the ghost", "Eyes on the dot. Drag anywhere, or use the arrow keys.")
+    :reviewing(_, fade_ms) =>
+      ("It lasted {eyes.in_seconds(fade_ms)}", "You can still adjust the swatch from memory.")
+    :paused(_) => ("Paused", "You were away, so this one will start again from its rest.")
+    :welcome | :studio(_, _) | :blooming(_) => ("", "")
+  }
+}
+
+view Buttons() {
+  match sitting.screen {
+    :matching(_) => <MainButton>"It has faded"</MainButton>
+    :reviewing(patch, _) => {
+      <MainButton>
+        if sitting.swatch_aim == color.no_tint { "I saw no color" } else { "Keep this match" }
+      </MainButton>
+      <button on.click={sitting.redo(patch)}>"Redo"</button>
+    }
+    :paused(_) => <MainButton>"Start again"</MainButton>
+    else => {}
+  }
+}
+
+// Space does the same, so that it can be pressed without looking.
+view MainButton(children: view()) {
+  <button class="primary" aria-keyshortcuts="Space" on.click={sitting.proceed()}>
+    children()
+    <kbd aria-hidden="true">"Space"</kbd>
+  </button>
+}

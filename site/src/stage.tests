@@ -1,0 +1,141 @@
+import test_tabs { css, wait }
+import ./color { Tint, hex }
+import ./helpers {
+  heading, mark_fade, open_first_ghost, open_page, patch_color, reach, saved_matches, swatch_color,
+}
+
+with test_tabs
+
+test "a trial shows nothing for 8 seconds, its patch for 15, and then gray in its place" {
+  tab = open_page()
+  wait(1s)
+  tab.click("Find my ghost colors")
+  wait(7900ms)
+  expect heading(tab) == "Rest your eyes" and patch_color(tab) is none
+  wait(600ms)
+  expect patch_color(tab) == hex(0xff8386)
+  wait(14400ms)
+  expect patch_color(tab) == hex(0xff8386)
+  wait(1s)
+  expect patch_color(tab) == hex(0xaeaeae)
+}
+
+test "going to another tab spoils a stare, which then starts again from its rest" {
+  tab = open_page()
+  tab.click("Find my ghost colors")
+  reach(tab, "Keep your eyes on the dot")
+  tab.hide()
+  wait(30s)
+  tab.show()
+  reach(tab, "Paused")
+  tab.click("Start again")
+  wait(7900ms)
+  expect heading(tab) == "Rest your eyes"
+}
+
+test "a match is stored with the very colors that were on the canvas, and the time it lasted" {
+  tab = open_page()
+  tab.click("Find my ghost colors")
+  reach(tab, "Keep your eyes on the dot")
+  stared_at = patch_color(tab)
+  reach(tab, "Match the ghost")
+  for key in ["left", "left", "left", "down", "down", "up"] { tab.press(key) }
+  wait(3400ms)
+  ghost = swatch_color(tab)
+  expect ghost == Tint { a: -24, b: -8 }.on_field()
+  mark_fade(tab)
+  expect heading(tab) == "It lasted 4.0 s"
+  tab.click("Keep this match")
+
+  [saved] = saved_matches(tab) else panic("there should be one match")
+  expect saved.stared_at == stared_at and saved.ghost == ghost and 4000 <= saved.fade_ms < 4050
+}
+
+test "after a match there's a whole rest, and then a new color with a fresh swatch" {
+  tab = open_first_ghost()
+  tab.press("left")
+  mark_fade(tab)
+  tab.press("space")
+  wait(7900ms)
+  expect patch_color(tab) is none and swatch_color(tab) is none and tab.count(css(".pad")) == 0
+  expect tab.is_visible("Ghost 2 of 6")
+  reach(tab, "Keep your eyes on the dot")
+  expect patch_color(tab) == hex(0x5ecb43)
+  tab.press("left")
+  reach(tab, "Match the ghost")
+  expect swatch_color(tab) == hex(0xaeaeae)
+}
+
+test "dragging on the field moves the swatch, until the pointer is let go" {
+  tab = open_first_ghost()
+  tab.point_at(css(".field"), 100.0, 100.0)
+  tab.pointer_down()
+  tab.point_at(css(".field"), 150.0, 200.0)
+  tab.pointer_up()
+  tab.point_at(css(".field"), 400.0, 100.0)
+  wait(1s)
+  expect swatch_color(tab) == Tint { a: 30, b: -60 }.on_field()
+}
+
+test "the swatch takes the color that's pressed on the pad" {
+  tab = open_first_ghost()
+  side = tab.bounding_box(css(".pad")).width
+  tab.point_at(css(".pad"), side * 0.25, side * 0.25)
+  tab.pointer_down()
+  tab.pointer_up()
+  tab.point_at(css(".pad"), side * 0.75, side * 0.5)
+  wait(1s)
+  chosen = (swatch_color(tab) else panic("there's no swatch")).tint()
+  under = helpers.color_in(tab, css(".pad canvas"), 0.25, 0.25) else panic("there's no pad")
+  expect chosen.squared_distance(Tint { a: -60, b: 60 }) <= 9
+  expect chosen.squared_distance(under.tint()) <= 64
+}
+
+test "a double press marks the fade, but doesn't keep the match as well" {
+  tab = open_first_ghost()
+  tab.press("space")
+  tab.press("space")
+  wait(1s)
+  expect tab.is_visible("I saw no color") and saved_matches(tab).is_empty()
+  tab.press("space")
+  tab.press("space")
+  expect saved_matches(tab).map(it => it.ghost) == [hex(0xaeaeae)]
+}
+
+test "a Space that's held down marks the fade, and does no more" {
+  tab = open_first_ghost()
+  tab.key_down("space")
+  wait(1s)
+  tab.key_repeat("space")
+  wait(1s)
+  expect tab.is_visible("I saw no color") and saved_matches(tab).is_empty()
+}
+
+test "Redo stores nothing, and shows the same color after a rest" {
+  tab = open_first_ghost()
+  tab.press("left")
+  mark_fade(tab)
+  tab.press_in("Redo", "space")
+  reach(tab, "Rest your eyes")
+  reach(tab, "Keep your eyes on the dot")
+  expect patch_color(tab) == hex(0xff8386) and saved_matches(tab).is_empty()
+}
+
+test "Space still works after a button has been clicked" {
+  tab = open_first_ghost()
+  tab.click("It has faded")
+  wait(1s)
+  tab.press("space")
+  expect saved_matches(tab).size == 1
+}
+
+test "stopping a stare and starting again doesn't skip the rest" {
+  tab = open_page()
+  tab.click("Find my ghost colors")
+  reach(tab, "Keep your eyes on the dot")
+  tab.press("escape")
+  reach(tab, "Colors That Are Not There")
+  tab.click("Find my ghost colors")
+  wait(7900ms)
+  expect heading(tab) == "Rest your eyes" and saved_matches(tab).is_empty()
+}
