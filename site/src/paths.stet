@@ -35,3 +35,12 @@ pub fn radial(center: Point, count: Size, radius_at: fn(F64) -> F64) -> Text {
 pub fn placed(points: [Point], at: Point, size: F64) -> List<Point> {
   points.map(((x, y)) => (at.0 + x * size, at.1 + y * size))
 }
+
+pub fn rectangle(left: F64, top: F64, right: F64, bottom: F64) -> Text {
+  polygon([(left, top), (right, top), (right, bottom), (left, bottom)])
+}
+
+// The point that's this fraction of the way from one point to another.
+pub fn between(from: Point, to: Point, fraction: F64) -> Point {
+  (from.0 + (to.0 - from.0) * fraction, from.1 + (to.1 - from.1) * fraction)
+}

@@ -2,8 +2,6 @@
 
 pub table Place | title: Str {
   lake          | "Mountain lake"
-  fields        | "Summer fields"
-  coast         | "Evening coast"
 }
 
 // The seed moves the hills, the trees and the clouds.
