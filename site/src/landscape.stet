@@ -1,7 +1,9 @@
 // Colors a scene for one person's eyes.
+import ./coast
 import ./color { Rgb }
 import ./drawing { Drawing, Line, Mark }
 import ./eyes { Eyes }
+import ./fields
 import ./lake
 import ./paints { Recipe }
 import ./scene { Look, Scene }
@@ -16,6 +18,8 @@ pub fn Landscape.new(chosen: Scene, viewer: Eyes) -> Landscape {
   var picture = Sketch(chosen.seed)
   match chosen.place {
     :lake => lake.draw(edit picture)
+    :fields => fields.draw(edit picture)
+    :coast => coast.draw(edit picture)
   }
 
   Landscape {

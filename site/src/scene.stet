@@ -2,6 +2,8 @@
 
 pub table Place | title: Str {
   lake          | "Mountain lake"
+  fields        | "Summer fields"
+  coast         | "Evening coast"
 }
 
 // The seed moves the hills, the trees and the clouds.

@@ -31,7 +31,9 @@ pub fn day_sky(edit picture: Sketch) {
 pub fn cloud(edit picture: Sketch, at: Point, size: F64) {
   (x, base) = at
   var puffs = paths.rectangle(x - 1.15 * size, base - 0.3 * size, x + 1.15 * size, base)
-  for (across, girth) in [(-1.15, 0.2), (-0.78, 0.33), (-0.25, 0.52), (0.35, 0.42), (0.82, 0.3), (1.15, 0.18)] {
+  for (across, girth) in [
+    (-1.15, 0.2), (-0.78, 0.33), (-0.25, 0.52), (0.35, 0.42), (0.82, 0.3), (1.15, 0.18),
+  ] {
     radius = girth * size * picture.pick(0.9, 1.15)
     puffs += circle((x + across * size, base - radius), radius)
   }
