@@ -5,9 +5,23 @@
 
 :root {
   --font-heading: "Iowan Old Style", "Palatino Linotype", Palatino, Georgia, serif;
+  --font-size: 1rem;
   --radius: 0.5rem;
+  --gutter: clamp(1rem, 4vw, 2.5rem);
 }
 
-h1, h2 {
+h1,
+h2 {
   font-weight: 400;
+}
+
+button.large {
+  min-height: 2.875rem;
+  padding-inline: 1.25rem;
+}
+
+@keyframes appear {
+  from {
+    opacity: 0;
+  }
 }

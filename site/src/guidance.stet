@@ -24,6 +24,8 @@ pub view Guidance() {
 // A title and a sentence. Nobody can read while they stare, so a rest says what's coming.
 fn words_for(screen: Screen) -> (Text, Text) {
   match screen {
+    :resting(:landscape(_)) =>
+      ("Rest your eyes", "Look only at the dot, and keep looking at it when the picture changes.")
     :resting(_) if notebook.matches.is_empty() => (
       "Rest your eyes",
       "A shape is coming. Look only at the dot. When the shape goes, keep looking, "
@@ -35,7 +37,10 @@ fn words_for(screen: Screen) -> (Text, Text) {
     :reviewing(_, fade_ms) =>
       ("It lasted {eyes.in_seconds(fade_ms)}", "You can still adjust the swatch from memory.")
     :paused(_) => ("Paused", "You were away, so this one will start again from its rest.")
-    :welcome | :studio(_, _) | :blooming(_) => ("", "")
+    :blooming(_) if sitting.has_bloomed =>
+      ("There's no color in this picture", "Any that you saw was your own.")
+    :blooming(_) => ("Keep looking at the dot", "")
+    :welcome | :studio(_, _) => ("", "")
   }
 }
 
@@ -49,6 +54,10 @@ view Buttons() {
       <button on.click={sitting.redo(patch)}>"Redo"</button>
     }
     :paused(_) => <MainButton>"Start again"</MainButton>
+    :blooming(seen) if sitting.has_bloomed => {
+      <MainButton>"See the prediction"</MainButton>
+      <button on.click={sitting.begin(:landscape(seen))}>"Watch again"</button>
+    }
     else => {}
   }
 }

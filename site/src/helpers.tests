@@ -1,7 +1,8 @@
 // Steps and questions that the page tests share.
 import json { Json }
 import test_tabs { BrowserTab, becomes_true, css, open_blank_tab, wait }
-import ./color { Rgb }
+import ./color { Rgb, Tint }
+import ./trials
 import ./eyes { Match }
 
 data Saved { matches: List<Match> }
@@ -55,4 +56,21 @@ pub fn open_first_ghost() -> BrowserTab {
 pub fn mark_fade(tab: BrowserTab) {
   tab.press("space")
   wait(1s)
+}
+
+// The first matches of someone whose ghosts are 30 degrees past the opposite hue, and half as
+// strong as their colors. The first lasts 4 seconds, and each of the others a second longer.
+pub fn skewed_matches(count: Size) -> List<Match> {
+  List.filled_by(count, i => {
+    stared_at = trials.patches[i].color
+    seen = stared_at.tint()
+    ghost = Tint.polar(seen.hue() + 210.0.to_radians(), seen.strength() / 2.0).on_field()
+    Match { stared_at, ghost, fade_ms: 4000 + 1000 * i }
+  })
+}
+
+// The top left corner of a landscape is always its highest sky.
+pub fn sky_color(tab: BrowserTab) -> Rgb {
+  color_in(tab, css("main > :is(.field, .workbench) canvas:last-of-type"), 0.01, 0.01)
+    else panic("there's no picture")
 }

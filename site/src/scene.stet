@@ -9,4 +9,9 @@ pub table Place | title: Str {
 // The seed moves the hills, the trees and the clouds.
 pub data Scene { place: Place = :lake, seed: Int = 0 }
 
-pub type Look = painted | gray | predicted | wanted
+pub table Look | title: Str  | caption: Str {
+  painted      | "Painted"   | "What you'll stare at."
+  gray         | "Gray"      | "All that's on the screen afterward."
+  predicted    | "Predicted" | "What your ghosts should make of the gray."
+  wanted       | "Wanted"    | "The natural shades that it aims for."
+}

@@ -55,6 +55,16 @@ pub fn Screen.is_free_to_enter(self) -> Bool {
   self is :welcome | :studio(_, _) | :paused(_) | :resting(_)
 }
 
+// What the screen is a step of, unless it's off the stage.
+pub fn Screen.subject(self) -> Subject? {
+  match self {
+    :welcome | :studio(_, _) => none
+    :paused(subject) | :resting(subject) | :staring(subject) => subject
+    :matching(patch) | :reviewing(patch, _) => :patch(patch)
+    :blooming(scene) => :landscape(scene)
+  }
+}
+
 // How long a screen lasts, if it ends by itself.
 pub fn Screen.duration_ms(self) -> Int? {
   match self {

@@ -1,10 +1,18 @@
 // The state of this visit, and what the person can do to it.
+import ./eyes
 import ./notebook
+import ./scene { Look, Scene }
 import ./session { Screen, Session, Subject }
 import ./swatch { Swatch }
 import ./trials { Patch }
 
-var session = Session(:welcome)
+// The studio's controls show these at once, and its picture follows when the session allows.
+pub var scene = Scene {}
+pub var look = Look.painted
+
+var session =
+  Session(if notebook.matches.is_empty() { :welcome } else { :studio(Scene {}, :painted) })
+
 var swatch = Swatch()
 
 pub live screen = @session.screen
@@ -12,6 +20,10 @@ pub live age_ms = @session.age_ms
 pub live is_adjusting = @screen is :matching(_) | :reviewing(_, _)
 pub live swatch_aim = @swatch.aim
 pub live swatch_color = @swatch.shown.on_field()
+
+// The gray landscape is left in peace for as long as this person's ghosts usually last.
+pub live bloom_ms = eyes.usual_fade_ms(notebook.matches).clamp(4000, 15_000)
+pub live has_bloomed = @screen is :blooming(_) and @age_ms >= @bloom_ms
 
 // On other screens there's nothing to time, and the page takes no frames.
 live needs_frames =
@@ -43,7 +55,23 @@ pub fn begin(subject: Subject) { @session.go(:resting(subject)) }
 
 pub fn begin_next_trial() { begin(:patch(trials.next_patch(notebook.matches))) }
 
-pub fn leave() { @session.go(:welcome) }
+pub fn show_welcome() { @session.go(:welcome) }
+
+pub fn show_studio(chosen: Scene, chosen_look: Look) {
+  @scene = chosen
+  @look = chosen_look
+  @session.go(:studio(chosen, chosen_look))
+}
+
+pub fn rearrange() {
+  show_studio(Scene { ..@scene, seed: @scene.seed + 1 }, @look)
+}
+
+// Leaves the stage.
+pub fn leave() {
+  has_nothing_to_show = notebook.matches.is_empty() and @screen.subject() is some(:patch(_))
+  if has_nothing_to_show { show_welcome() } else { show_studio(@scene, :painted) }
+}
 
 pub fn aim_swatch(a: F64, b: F64) {
   if @is_adjusting { @swatch.aim_at(a, b) }
@@ -57,6 +85,7 @@ pub fn proceed() {
     :matching(_) => @session.mark_fade()
     :reviewing(_, _) => keep_match()
     :paused(subject) => begin(subject)
+    :blooming(seen) if @has_bloomed => show_studio(seen, :predicted)
     else => {}
   }
 }

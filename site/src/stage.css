@@ -32,6 +32,14 @@ header {
   width: min(100cqw, 225cqh, 60rem);
 }
 
+.viewing {
+  grid-template-rows: 3.5rem minmax(0, 1fr) 8.5rem;
+}
+
+.viewing .field > :global(canvas) {
+  width: min(100cqw, 150cqh, 75rem);
+}
+
 .dot {
   width: clamp(26px, 4cqw, 40px);
   rotate: -90deg;

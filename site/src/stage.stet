@@ -2,8 +2,11 @@
 import ./canvas { Canvas }
 import ./color { Tint }
 import ./drawing { Drawing }
+import ./eyes { Eyes }
 import ./guidance { Guidance }
+import ./landscape { Landscape }
 import ./notebook
+import ./scene { Look, Scene }
 import ./session { Screen }
 import ./sitting
 import ./trial_art
@@ -16,6 +19,7 @@ const drag_step = 0.6
 pub view Stage() {
   <main
     class="stage light"
+    class.viewing={sitting.screen.subject() is some(:landscape(_))}
     style.background-color={color.neutral.to_color()}
     tabindex="-1"
     autofocus
@@ -48,6 +52,7 @@ fn press(event: KeyEvent) {
 }
 
 fn progress() -> Text {
+  if sitting.screen.subject() is some(:landscape(shown)) { return shown.place.title }
   "Ghost {trials.made_this_round(notebook.matches) + 1} of {trials.round_size}"
 }
 
@@ -95,14 +100,22 @@ fn drawing_of(screen: Screen) -> Drawing {
     :staring(:patch(patch)) => trial_art.stare(patch)
     :matching(patch) | :reviewing(patch, _) =>
       trial_art.comparison(patch.shape, sitting.swatch_color)
+    :staring(:landscape(shown)) => landscape_drawing(shown, :painted)
+    :blooming(shown) => landscape_drawing(shown, :gray)
     else => trial_art.blank()
   }
+}
+
+fn landscape_drawing(shown: Scene, look: Look) -> Drawing {
+  Landscape(shown, Eyes(notebook.matches)).drawing(look)
 }
 
 fn description_of(screen: Screen) -> Text {
   match screen {
     :staring(:patch(patch)) => "{patch.name} {patch.shape.name}"
     :matching(patch) | :reviewing(patch, _) => "An empty {patch.shape.name}, beside your swatch"
+    :staring(:landscape(shown)) => "{shown.place.title}, painted"
+    :blooming(shown) => "{shown.place.title}, gray"
     else => "Plain gray"
   }
 }

@@ -1,0 +1,113 @@
+// The room where a landscape is chosen and looked over.
+import icons { Icon }
+import widgets/tabs
+import ./canvas { Canvas }
+import ./drawing { Drawing }
+import ./eyes { Eyes }
+import ./landscape { Landscape }
+import ./notebook
+import ./scene { Look, Place, Scene }
+import ./sitting
+import ./trials { round_size }
+
+pub view Studio(shown: Scene, look: Look) {
+  live landscape = Landscape(shown, Eyes(notebook.matches))
+
+  <main class="studio">
+    <header>
+      <button class="plain brand" on.click={sitting.show_welcome()}>
+        "Colors That Are Not There"
+      </button>
+    </header>
+    <div class="workbench">
+      <div class="stack">
+        <tabs.Panel id="looks">
+          <Easel drawing={@landscape.drawing(look)} label="{shown.place.title}, {look.name}"/>
+        </tabs.Panel>
+        <div class="row looks">
+          <tabs.Tabs
+            id="looks"
+            aria-label="Ways to see it"
+            items={Look.all}
+            selected={sitting.look}
+            on.select={sitting.show_studio(sitting.scene, value)}
+          >
+            view label(choice) { {choice.title} }
+          </tabs.Tabs>
+          <p class="muted">{sitting.look.caption}</p>
+        </div>
+      </div>
+      <Controls/>
+    </div>
+  </main>
+}
+
+view Controls() {
+  live count = notebook.matches.size
+
+  <aside>
+    <div class="stack">
+      <h1>
+        if @count == 0 { "Painted for typical eyes" } else { "Painted for your eyes" }
+      </h1>
+      <p class="muted">{basis(@count)}</p>
+      <button class="primary large" on.click={sitting.begin(:landscape(sitting.scene))}>
+        <Icon name={icons.eye}/>"Watch it bloom"
+      </button>
+      <button class="large" on.click={sitting.begin_next_trial()}>{invitation()}</button>
+    </div>
+    <div class="places" role="group" aria-label="Landscape">
+      for place in Place.all {
+        <button
+          class="ghost"
+          aria-pressed={sitting.scene.place == place}
+          on.click={sitting.show_studio(Scene { ..sitting.scene, place }, sitting.look)}
+        >
+          {place.title}
+        </button>
+      }
+    </div>
+    <div class="row">
+      <button class="ghost" on.click={sitting.rearrange()}>
+        <Icon name={icons.shuffle}/>"Rearrange"
+      </button>
+    </div>
+  </aside>
+}
+
+fn basis(count: Int) -> Text {
+  if count == 0 {
+    return "You haven't matched any ghosts yet, so these colors are a guess."
+  }
+
+  learned = "These colors were mixed from {count.with_noun("match", "matches")} of yours."
+  if count < round_size {
+    "{learned} Hues that you haven't tried are still a guess."
+  } else {
+    learned
+  }
+}
+
+fn invitation() -> Text {
+  if notebook.matches.is_empty() { return "Find my ghost colors" }
+  left = round_size - trials.made_this_round(notebook.matches)
+  "Match {left} more {if left == 1 { "ghost" } else { "ghosts" }}"
+}
+
+data Layer { key id: Int, drawing: Drawing }
+
+// A new drawing fades in over the one before.
+view Easel(drawing: Drawing, label: Str) {
+  var layers: List<Layer> = [Layer { id: 0, drawing }]
+
+  task lay_over {
+    restart on drawing
+
+    top = @layers.last() else return
+    if top.drawing != drawing { @layers = [top, Layer { id: top.id + 1, drawing }] }
+  }
+
+  <div class="easel" role="img" aria-label={label}>
+    for layer in @layers { <Canvas drawing={layer.drawing} aria-hidden="true"/> }
+  </div>
+}

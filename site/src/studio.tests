@@ -1,0 +1,98 @@
+import test_tabs { css, role, wait }
+import ./color { Tint, hex }
+import ./helpers { heading, mark_fade, open_page, reach, saved_matches, skewed_matches, sky_color }
+
+with test_tabs
+
+const high_sky = hex(0x93bfe6)
+
+test "the last match of a round opens the studio, and the matches outlast a reload" {
+  tab = open_page(matches: skewed_matches(5))
+  expect tab.has_text(css("aside"), "mixed from 5 matches of yours. Hues that you haven't tried")
+  tab.click("Match 1 more ghost")
+  reach(tab, "Match the ghost")
+  expect tab.is_visible("Ghost 6 of 6")
+  tab.press("left")
+  mark_fade(tab)
+  tab.click("Keep this match")
+  reach(tab, "Painted for your eyes")
+  tab.reload()
+  expect tab.is_visible("These colors were mixed from 6 matches of yours.")
+  expect saved_matches(tab)[5].stared_at == hex(0xe47dfb)
+}
+
+test "the sky is painted so that this person's own ghost of it is the wanted blue" {
+  tab = open_page(matches: skewed_matches(6))
+  (paint, wanted) = (sky_color(tab).tint(), high_sky.tint())
+  ghost = Tint.polar(paint.hue() + 210.0.to_radians(), paint.strength() / 2.0)
+  expect ghost.squared_distance(wanted) <= 100
+}
+
+test "each tab shows its own look of the picture" {
+  tab = open_page(matches: skewed_matches(6))
+  tab.click("Wanted")
+  wait(1s)
+  expect sky_color(tab) == high_sky
+  tab.click("Gray")
+  wait(1s)
+  expect sky_color(tab) == hex(0xb9b9b9)
+  tab.click("Predicted")
+  wait(1s)
+  expect sky_color(tab).tint().squared_distance(high_sky.tint()) <= 100
+}
+
+test "a viewing is a rest, the painted picture, and then the gray one" {
+  tab = open_page(matches: skewed_matches(6))
+  tab.click("Evening coast")
+  wait(1s)
+  paint = sky_color(tab)
+  tab.click("Wanted")
+  wait(1s)
+  tab.click("Watch it bloom")
+  wait(7900ms)
+  expect helpers.patch_color(tab) is none
+  reach(tab, "Keep your eyes on the dot")
+  expect tab.is_visible(role(:img, "Evening coast, painted")) and sky_color(tab) == paint
+  dot = tab.bounding_box(css(".dot"))
+  picture = tab.bounding_box(css(".field canvas"))
+  reach(tab, "Keep looking at the dot")
+  expect sky_color(tab) == hex(0x9aa9dc).gray()
+  expect tab.bounding_box(css(".dot")) == dot and tab.bounding_box(css(".field canvas")) == picture
+
+  // This person's ghosts last from 4 to 9 seconds, so the median is 6.5.
+  wait(5500ms)
+  expect heading(tab) == "Keep looking at the dot"
+  wait(600ms)
+  tab.click("See the prediction")
+  reach(tab, "Painted for your eyes")
+  expect tab.is_visible(role(:img, "Evening coast, predicted"))
+}
+
+test "holding an arrow key on the tabs changes the picture at most twice a second" {
+  set_time_limit(120s)
+  tab = open_page(matches: skewed_matches(6))
+  tab.set_frame_rate(60)
+  tab.focus("Painted")
+  var shown = tab.name_of(css(".easel")), changes = 0
+  start = Clock.now()
+  for _ in 0..41 {
+    tab.press("right")
+    wait(50ms)
+    if tab.name_of(css(".easel")) != shown { changes += 1 }
+    shown = tab.name_of(css(".easel"))
+  }
+
+  expect 2 <= changes <= (Clock.now() - start).ms() / 500 + 1
+  wait(1s)
+  expect tab.name_of(css(".easel")) == "Mountain lake, gray"
+}
+
+test "Rearrange draws the same place anew" {
+  tab = open_page(matches: skewed_matches(6))
+  row = List.filled_by(12, i => F64(i + 1) / 13.0)
+  before = row.map(x => helpers.color_in(tab, css(".easel canvas:last-child"), x, 0.3))
+  tab.click("Rearrange")
+  wait(1s)
+  expect row.map(x => helpers.color_in(tab, css(".easel canvas:last-child"), x, 0.3)) != before
+  expect tab.name_of(css(".easel")) == "Mountain lake, painted"
+}
