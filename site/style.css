@@ -25,3 +25,27 @@ button.large {
     opacity: 0;
   }
 }
+
+/* A part of the studio, with a few words beside a table. */
+.ledger {
+  display: grid;
+  grid-template-columns: 18rem minmax(0, 1fr);
+  align-items: start;
+  gap: 1.5rem 3rem;
+  margin-top: 2rem;
+  padding-top: 2.5rem;
+  border-top: 1px solid var(--border);
+
+  h2 {
+    margin: 0;
+    font-size: 1.75rem;
+  }
+
+  p {
+    margin: 0;
+  }
+
+  @media (max-width: 64rem) {
+    grid-template-columns: minmax(0, 1fr);
+  }
+}

@@ -4,6 +4,7 @@ import widgets/tabs
 import ./canvas { Canvas }
 import ./drawing { Drawing }
 import ./eyes { Eyes }
+import ./ghosts { Ghosts }
 import ./landscape { Landscape }
 import ./notebook
 import ./scene { Look, Place, Scene }
@@ -39,6 +40,7 @@ pub view Studio(shown: Scene, look: Look) {
       </div>
       <Controls/>
     </div>
+    <Ghosts/>
   </main>
 }
 

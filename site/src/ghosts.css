@@ -1,0 +1,5 @@
+.wheel {
+  width: 100%;
+  max-width: 18rem;
+  margin-top: 0.5rem;
+}

@@ -1,0 +1,97 @@
+// The studio's record of the person's matches.
+import fields
+import icons { Icon }
+import extra/data_table
+import widgets/dialog
+import widgets/toasts
+import ./canvas { Canvas }
+import ./chip { Chip }
+import ./eyes { Match }
+import ./notebook
+import ./trials
+import ./wheel
+
+data Row { number: Int, name: Text, fade_ms: Int }
+Row is fields.Fields
+
+const columns = [
+  data_table.column("name", "Color", sortable: false),
+  data_table.column("stared_at", "You stared at", sortable: false, has_data: false),
+  data_table.column("ghost", "You saw", sortable: false, has_data: false),
+  data_table.column("fade_ms", "It lasted", numeric: true),
+  data_table.actions_column("Remove"),
+]
+
+pub view Ghosts() {
+  <section class="ledger" aria-labelledby="ghosts">
+    <div class="stack">
+      <h2 id="ghosts">"Your ghosts"</h2>
+      <p class="muted">
+        "Each color of the outer ring should leave you the ghost that's just inside it. "
+        "The dots are your matches."
+      </p>
+      <Canvas class="wheel" drawing={wheel.draw(notebook.matches)} aria-label="Your ghost wheel"/>
+    </div>
+    <div class="stack">
+      <Matches/>
+      if not notebook.matches.is_empty() {
+        <div class="row">
+          <button class="ghost end" on.click={forget_all()}>"Start over with new eyes"</button>
+        </div>
+      }
+    </div>
+    <dialog.ConfirmDialog/>
+    <toasts.ToastList/>
+  </section>
+}
+
+view Matches() {
+  live rows = List.filled_by(notebook.matches.size, i => row_for(i + 1, notebook.matches[i]))
+  live table = data_table.table(@rows, row => "{row.number}", columns, is_paged: false)
+
+  <data_table.Table table={@table} label="Your matches" empty="Your matches will be listed here.">
+    view cell(row, field) {
+      matched = notebook.matches.get(row.number - 1) else return
+      match field {
+        "name" => "{row.name}"
+        "stared_at" => <Chip shown={matched.stared_at}/>
+        "ghost" => <Chip shown={matched.ghost}/>
+        "fade_ms" => "{eyes.in_seconds(matched.fade_ms)}"
+        else => <button
+          class="ghost icon"
+          aria-label="Remove match {row.number}"
+          on.click={if event.click_count <= 1 { remove(row.number - 1, matched) }}
+        >
+          <Icon name={icons.x}/>
+        </button>
+      }
+    }
+  </data_table.Table>
+}
+
+fn row_for(number: Int, matched: Match) -> Row {
+  patch = trials.patches.first_where(it => it.color == matched.stared_at)
+  Row { number, name: patch?.name else "Another color", fade_ms: matched.fade_ms }
+}
+
+action remove(position: Int, matched: Match) {
+  overlap if running
+
+  notebook.remove(matched)
+  if await toasts.show_with_button("Match removed", "Undo") { notebook.restore(position, matched) }
+}
+
+action forget_all() {
+  skip if running
+
+  is_sure = await dialog.confirm(
+    "Forget every match?",
+    detail: "This can't be undone. Do it before a friend takes a turn.",
+    accept: "Forget them",
+    is_destructive: true,
+  )
+
+  if not is_sure { return }
+  remove.stop()
+  notebook.clear()
+}

@@ -1,0 +1,87 @@
+import test_tabs { css, in_row, open_tab, role, wait }
+import ./color { Tint, hex }
+import ./helpers { color_in, open_page, saved_matches, skewed_matches, sky_color }
+
+with test_tabs
+
+const rows = css("[aria-labelledby=ghosts] tbody tr")
+
+test "each match is listed with its own color, ghost and time" {
+  tab = open_page(matches: [
+    Match { stared_at: hex(0x7daeff), ghost: hex(0xc0ae80), fade_ms: 7240 },
+    Match { stared_at: hex(0xff8386), ghost: hex(0x90b8b4), fade_ms: 60_000 },
+    Match { stared_at: hex(0x123456), ghost: hex(0xaeaeae), fade_ms: 900 },
+  ])
+
+  expect tab.texts(rows) == [
+    "Blue #7daeff #c0ae80 7.2 s",
+    "Coral #ff8386 #90b8b4 a minute or more",
+    "Another color #123456 #aeaeae 0.9 s",
+  ]
+}
+
+test "the wheel has each color's learned ghost inside it, and a pair of dots for a match" {
+  matches = skewed_matches(6)
+  tab = open_page(matches: matches)
+  picture = role(:img, "Your ghost wheel")
+
+  // Straight up is the hue of 90 degrees, whose ghost is at 300 for this person.
+  expect color_in(tab, picture, 0.5, 0.03) == Tint { a: 0, b: 120 }.on_field()
+  ghost = color_in(tab, picture, 0.5, 0.17) else panic("the wheel is bare")
+  expect ghost.tint().squared_distance(Tint { a: 30, b: -52 }) <= 25
+
+  // Coral's hue is 20 degrees.
+  expect color_in(tab, picture, 0.906, 0.352) == matches[0].stared_at
+  expect color_in(tab, picture, 0.751, 0.409) == matches[0].ghost
+}
+
+test "a double click removes just one match, and Undo puts it back in its place" {
+  tab = open_page(matches: skewed_matches(6))
+  tab.double_click("Remove match 2")
+  expect saved_matches(tab) == skewed_matches(1) + skewed_matches(6)[2..]
+  tab.click("Undo")
+  expect saved_matches(tab) == skewed_matches(6)
+}
+
+test "the right match is removed when the table has been sorted" {
+  tab = open_page(matches: skewed_matches(3))
+  tab.click("It lasted")
+  tab.click("It lasted")
+  expect tab.texts(rows)[0].starts_with("Blue")
+  tab.click(in_row("Blue", css("button")))
+  expect saved_matches(tab) == skewed_matches(2)
+}
+
+test "starting over asks first, and then repaints for typical eyes" {
+  tab = open_page(matches: skewed_matches(6))
+  own_sky = sky_color(tab)
+  tab.click("Start over with new eyes")
+  tab.click("Cancel")
+  expect saved_matches(tab).size == 6
+  tab.click("Start over with new eyes")
+  tab.click("Forget them")
+  wait(1s)
+  expect saved_matches(tab).is_empty() and sky_color(tab) != own_sky
+  expect tab.is_visible("Painted for typical eyes")
+  expect tab.is_visible("Your matches will be listed here.")
+}
+
+test "an Undo that's still on offer can't bring a match back after starting over" {
+  tab = open_page(matches: skewed_matches(6))
+  tab.click("Remove match 1")
+  expect tab.is_visible("Undo")
+  tab.click("Start over with new eyes")
+  tab.click("Forget them")
+  wait(1s)
+  expect not tab.is_visible("Undo")
+}
+
+test "two tabs that both remove a match keep each other's changes" {
+  tab = open_page(matches: skewed_matches(4))
+  other = open_tab("/")
+  tab.click("Remove match 4")
+  other.click("Remove match 1")
+  tab.click("Undo")
+  expect saved_matches(other) == skewed_matches(4)[1..]
+  expect other.texts(rows) == tab.texts(rows)
+}

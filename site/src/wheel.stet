@@ -1,0 +1,46 @@
+// Draws what has been learned: a ring of colors, with each one's ghost just inside it.
+import math { tau }
+import ./color { Rgb, Tint }
+import ./drawing { Drawing, Line, Mark }
+import ./eyes { Eyes, Match }
+import ./paths { around, circle }
+
+const side = 400
+const center = (200.0, 200.0)
+const hue_count = 72
+const ring_strength = 120.0
+const ink = Line { color: color.hex(0x333333), width: 3.0 }
+
+pub fn draw(matches: [Match]) -> Drawing {
+  viewer = Eyes(matches)
+  var marks: List<Mark> = [Mark { path: circle(center, 198.0), fill: color.neutral }]
+  for step in 0..hue_count {
+    hue = tau * F64(step) / F64(hue_count)
+    paint = Tint.polar(hue, ring_strength).on_field()
+    marks.push(segment(hue, 148.0, 198.0, paint))
+    marks.push(segment(hue, 72.0, 142.0, viewer.ghost_of(paint).on_field()))
+  }
+
+  for matched in matches { marks.extend(pins(matched)) }
+  Drawing { width: side, height: side, marks }
+}
+
+// The line fills the seams between segments.
+fn segment(hue: F64, inner: F64, outer: F64, fill: Rgb) -> Mark {
+  half = tau / F64(hue_count) / 2.0
+  corners = [(-half, inner), (-half, outer), (half, outer), (half, inner)]
+    .map(((turn, radius)) => around(center, hue + turn, radius))
+  Mark { path: paths.polygon(corners), fill, line: Line { color: fill, width: 1.5 } }
+}
+
+// A match is two joined dots, in the color that was stared at and in its ghost.
+fn pins(matched: Match) -> List<Mark> {
+  hue = matched.stared_at.tint().hue()
+  outer = around(center, hue, 173.0)
+  inner = around(center, hue, 107.0)
+  [
+    Mark { path: paths.line([outer, inner]), line: Line { ..ink, width: 1.5 } },
+    Mark { path: circle(outer, 13.0), fill: matched.stared_at, line: ink },
+    Mark { path: circle(inner, 13.0), fill: matched.ghost, line: ink },
+  ]
+}
