@@ -7,6 +7,7 @@ import ./eyes { Eyes }
 import ./ghosts { Ghosts }
 import ./landscape { Landscape }
 import ./notebook
+import ./recipes { Recipes }
 import ./scene { Look, Place, Scene }
 import ./sitting
 import ./trials { round_size }
@@ -41,6 +42,7 @@ pub view Studio(shown: Scene, look: Look) {
       <Controls/>
     </div>
     <Ghosts/>
+    <Recipes recipes={@landscape.recipes}/>
   </main>
 }
 
