@@ -12,6 +12,7 @@
 
 h1,
 h2 {
+  font-family: var(--font-heading);
   font-weight: 400;
 }
 
