@@ -17,7 +17,7 @@ pub view Canvas(drawing: Drawing, ...canvas) {
   <canvas role="img" on.mount={@surface = element} ...></canvas>
 }
 
-fn paint(surface: HTMLCanvasElement, drawing: Drawing) {
+pub fn paint(surface: HTMLCanvasElement, drawing: Drawing) {
   // Setting the size also wipes the canvas.
   surface.width = drawing.width * density
   surface.height = drawing.height * density

@@ -5,6 +5,7 @@ import ./canvas { Canvas }
 import ./drawing { Drawing }
 import ./eyes { Eyes }
 import ./ghosts { Ghosts }
+import ./keepsake
 import ./landscape { Landscape }
 import ./notebook
 import ./recipes { Recipes }
@@ -14,6 +15,7 @@ import ./trials { round_size }
 
 pub view Studio(shown: Scene, look: Look) {
   live landscape = Landscape(shown, Eyes(notebook.matches))
+  live drawing = @landscape.drawing(look)
 
   <main class="studio">
     <header>
@@ -24,7 +26,7 @@ pub view Studio(shown: Scene, look: Look) {
     <div class="workbench">
       <div class="stack">
         <tabs.Panel id="looks">
-          <Easel drawing={@landscape.drawing(look)} label="{shown.place.title}, {look.name}"/>
+          <Easel drawing={@drawing} label="{shown.place.title}, {look.name}"/>
         </tabs.Panel>
         <div class="row looks">
           <tabs.Tabs
@@ -39,14 +41,14 @@ pub view Studio(shown: Scene, look: Look) {
           <p class="muted">{sitting.look.caption}</p>
         </div>
       </div>
-      <Controls/>
+      <Controls on.save={keepsake.save(@drawing, "{shown.place.name}-{look.name}")}/>
     </div>
     <Ghosts/>
     <Recipes recipes={@landscape.recipes}/>
   </main>
 }
 
-view Controls() {
+view Controls(on.save) {
   live count = notebook.matches.size
 
   <aside>
@@ -75,6 +77,7 @@ view Controls() {
       <button class="ghost" on.click={sitting.rearrange()}>
         <Icon name={icons.shuffle}/>"Rearrange"
       </button>
+      <button class="ghost" on.click={on.save()}><Icon name={icons.download}/>"Save picture"</button>
     </div>
   </aside>
 }
