@@ -2,25 +2,25 @@
 import browser
 import ./drawing { Drawing }
 
-// A canvas has this many pixels for each unit of its drawing, to stay sharp on a dense screen.
-const density = 2
+// Two pixels for each unit of a drawing keep it sharp on a dense screen.
+const full_density = 2.0
 
-pub view Canvas(drawing: Drawing, ...canvas) {
+pub view Canvas(drawing: Drawing, density: F64 = full_density, ...canvas) {
   var surface: HTMLCanvasElement? = none
 
   task repaint {
     restart on drawing, @surface
 
-    paint(@surface else return, drawing)
+    paint(@surface else return, drawing, density: density)
   }
 
   <canvas role="img" on.mount={@surface = element} ...></canvas>
 }
 
-pub fn paint(surface: HTMLCanvasElement, drawing: Drawing) {
+pub fn paint(surface: HTMLCanvasElement, drawing: Drawing, density: F64 = full_density) {
   // Setting the size also wipes the canvas.
-  surface.width = drawing.width * density
-  surface.height = drawing.height * density
+  surface.width = F64(drawing.width) * density
+  surface.height = F64(drawing.height) * density
   pen = surface.get_context("2d") else return
   pen.scale(density, density)
   pen.line_join = :round

@@ -71,6 +71,6 @@ pub fn skewed_matches(count: Size) -> List<Match> {
 
 // The top left corner of a landscape is always its highest sky.
 pub fn sky_color(tab: BrowserTab) -> Rgb {
-  color_in(tab, css("main > :is(.field, .workbench) canvas:last-of-type"), 0.01, 0.01)
+  color_in(tab, css(":is(.field, .easel) canvas:last-of-type"), 0.01, 0.01)
     else panic("there's no picture")
 }

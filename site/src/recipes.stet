@@ -48,6 +48,6 @@ fn row_for(position: Int, recipe: Recipe) -> Row {
   Row {
     position,
     name: recipe.shade.name,
-    reach: if recipe.is_in_reach() { "In reach" } else { "Nearest" },
+    reach: if recipe.is_in_reach() { "In reach" } else { "Out of reach" },
   }
 }

@@ -18,7 +18,7 @@ test "a shade's row has the very colors that the picture has" {
 test "the count is of the shades in reach, and a strong red isn't one" {
   tab = open_page(matches: skewed_matches(6))
   rows = rows_in(tab)
-  expect rows.any(row => row.starts_with("Red #cd6654") and row.ends_with("Nearest"))
+  expect rows.any(row => row.starts_with("Red #cd6654") and row.ends_with("Out of reach"))
   reached = rows.count(row => row.ends_with("In reach"))
   expect tab.is_visible("{reached} of 18 shades are within reach.") and rows.size == 18
 }

@@ -5,6 +5,7 @@
   max-width: 82rem;
   margin: auto;
   padding: 1.25rem var(--gutter) 5rem;
+  outline: none;
 }
 
 .brand {
@@ -37,7 +38,7 @@
 aside {
   display: grid;
   align-content: start;
-  gap: 1.75rem;
+  gap: 1.25rem;
 }
 
 h1 {
@@ -57,6 +58,22 @@ p {
 
 .places button {
   justify-content: start;
+  gap: 0.875rem;
+  padding: 0.375rem;
+}
+
+.thumbnail {
+  width: 4.75rem;
+  border-radius: 0.25rem;
+}
+
+.offer {
+  display: grid;
+  gap: 0.625rem;
+}
+
+.offer p {
+  margin-bottom: 0.5rem;
 }
 
 @media (max-width: 56rem) {

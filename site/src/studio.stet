@@ -17,7 +17,7 @@ pub view Studio(shown: Scene, look: Look) {
   live landscape = Landscape(shown, Eyes(notebook.matches))
   live drawing = @landscape.drawing(look)
 
-  <main class="studio">
+  <main class="studio" tabindex="-1" autofocus>
     <header>
       <button class="plain brand" on.click={sitting.show_welcome()}>
         "Colors That Are Not There"
@@ -52,7 +52,7 @@ view Controls(on.save) {
   live count = notebook.matches.size
 
   <aside>
-    <div class="stack">
+    <div class="offer">
       <h1>
         if @count == 0 { "Painted for typical eyes" } else { "Painted for your eyes" }
       </h1>
@@ -63,23 +63,30 @@ view Controls(on.save) {
       <button class="large" on.click={sitting.begin_next_trial()}>{invitation()}</button>
     </div>
     <div class="places" role="group" aria-label="Landscape">
-      for place in Place.all {
-        <button
-          class="ghost"
-          aria-pressed={sitting.scene.place == place}
-          on.click={sitting.show_studio(Scene { ..sitting.scene, place }, sitting.look)}
-        >
-          {place.title}
-        </button>
-      }
+      for place in Place.all { <PlaceButton place={place}/> }
     </div>
     <div class="row">
       <button class="ghost" on.click={sitting.rearrange()}>
         <Icon name={icons.shuffle}/>"Rearrange"
       </button>
-      <button class="ghost" on.click={on.save()}><Icon name={icons.download}/>"Save picture"</button>
+      <button class="ghost" on.click={on.save()}>
+        <Icon name={icons.download}/>"Save picture"
+      </button>
     </div>
   </aside>
+}
+
+view PlaceButton(place: Place) {
+  live thumbnail = Landscape(Scene { place }, Eyes([])).drawing(:wanted)
+
+  <button
+    class="ghost"
+    aria-pressed={sitting.scene.place == place}
+    on.click={sitting.show_studio(Scene { ..sitting.scene, place }, sitting.look)}
+  >
+    <Canvas class="thumbnail" drawing={@thumbnail} density={0.15} aria-hidden="true"/>
+    {place.title}
+  </button>
 }
 
 fn basis(count: Int) -> Text {
