@@ -1,4 +1,4 @@
-import test_tabs { css, wait }
+import test_tabs { BrowserTab, css, wait }
 import ./color
 import ./helpers { heading, mark_fade, open_page, patch_color, reach, saved_matches, swatch_color }
 
@@ -62,4 +62,32 @@ test "a round goes on when the browser has no room to save it" {
   tab.press("space")
   wait(1s)
   expect tab.is_visible("Ghost 2 of 6")
+}
+
+fn expect_inside(tab: BrowserTab, target: Str, width: Int, height: Int) {
+  for box in tab.bounding_boxes(target) {
+    expect box.x >= 0.0 and box.x + box.width <= F64(width) + 0.5
+    expect box.y >= 0.0 and box.y + box.height <= F64(height) + 0.5
+  }
+}
+
+test "the page fits a phone either way up, and the dot keeps still" {
+  set_time_limit(120s)
+  (width, height) = each((360, 640), (740, 340))
+  tab = open_page(matches: helpers.skewed_matches(2))
+  tab.resize(width, height)
+  expect not tab.overflows_horizontally(css("html"))
+  tab.click("Colors That Are Not There")
+  reach(tab, "Colors That Are Not There")
+  expect not tab.overflows_horizontally(css("html"))
+
+  tab.click("Match more ghosts")
+  reach(tab, "Keep your eyes on the dot")
+  dot = tab.bounding_box(css(".dot"))
+  reach(tab, "Match the ghost")
+  expect tab.bounding_box(css(".dot")) == dot
+  expect_inside(tab, css("button, canvas, h1, p"), width, height)
+  tab.press("left")
+  mark_fade(tab)
+  expect_inside(tab, css("button, canvas, h1, p"), width, height)
 }

@@ -22,7 +22,7 @@ footer {
 
 .has-pad .controls {
   justify-items: start;
-  width: 25rem;
+  width: 27rem;
 }
 
 h1 {
@@ -41,6 +41,40 @@ kbd {
 }
 
 @media (hover: none) {
+  kbd {
+    display: none;
+  }
+}
+
+@media (max-width: 40rem), (max-height: 32rem) and (orientation: landscape) {
+  footer {
+    --pad-size: min(9rem, 28vh);
+    flex-direction: column;
+    align-items: center;
+    justify-content: start;
+    gap: 0.75rem;
+    padding-top: 0;
+    font-size: 0.875rem;
+  }
+
+  .has-pad {
+    text-align: center;
+  }
+
+  .has-pad .controls {
+    justify-items: center;
+    gap: 0.625rem;
+    width: auto;
+  }
+
+  .row {
+    justify-content: center;
+  }
+
+  h1 {
+    font-size: 1.25rem;
+  }
+
   kbd {
     display: none;
   }

@@ -29,11 +29,11 @@ fn words_for(screen: Screen) -> (Text, Text) {
     :resting(_) if notebook.matches.is_empty() => (
       "Rest your eyes",
       "A shape is coming. Look only at the dot. When the shape goes, keep looking, "
-        + "and drag until the swatch on the right matches the ghost on the left.",
+        + "drag until the swatch on the right matches the ghost on the left, and mark when it fades.",
     )
     :resting(_) => ("Rest your eyes", "When the ring runs out, hold your gaze on the dot.")
     :staring(_) => ("Keep your eyes on the dot", "Blink if you need to, but don't look away.")
-    :matching(_) => ("Match the ghost", "Eyes on the dot. Drag anywhere, or use the arrow keys.")
+    :matching(_) => ("Match the ghost", "Eyes on the dot. Drag over the shapes, or use arrow keys.")
     :reviewing(_, fade_ms) =>
       ("It lasted {eyes.in_seconds(fade_ms)}", "You can still adjust the swatch from memory.")
     :paused(_) => ("Paused", "You were away, so this one will start again from its rest.")

@@ -64,3 +64,24 @@ header {
 p {
   margin: 0;
 }
+
+@media (max-width: 40rem) {
+  .stage {
+    grid-template-rows: 3.5rem minmax(0, 1fr) 20rem;
+  }
+}
+
+/* On a phone that's held sideways, the words go beside the field. */
+@media (max-height: 32rem) and (orientation: landscape) {
+  .stage {
+    grid-template: 2.75rem minmax(0, 1fr) / minmax(0, 1fr) 17rem;
+  }
+
+  header {
+    grid-column: 2;
+  }
+
+  .field {
+    grid-area: 1 / 1 / 3;
+  }
+}
