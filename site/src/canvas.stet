@@ -2,27 +2,43 @@
 import browser
 import ./drawing { Drawing }
 
-// Two pixels for each unit of a drawing keep it sharp on a dense screen.
-const full_density = 2.0
-
-pub view Canvas(drawing: Drawing, density: F64 = full_density, ...canvas) {
+// Its width is set by CSS, and it has as many pixels as that calls for.
+pub view Canvas(drawing: Drawing, ...canvas) {
   var surface: HTMLCanvasElement? = none
+  var pixels_wide = 0
 
-  task repaint {
-    restart on drawing, @surface
-
-    paint(@surface else return, drawing, density: density)
+  fn measure(element: HTMLCanvasElement) {
+    @pixels_wide = (F64(element.client_width) * window.device_pixel_ratio).to_int_clamped()
   }
 
-  <canvas role="img" on.mount={@surface = element} ...></canvas>
+  fn attach(element: HTMLCanvasElement) {
+    @surface = element
+    measure(element)
+    ResizeObserver(_ => measure(element)).observe(element)
+  }
+
+  task repaint {
+    restart on drawing, @surface, @pixels_wide
+
+    paint(@surface else return, drawing, @pixels_wide)
+  }
+
+  <canvas
+    role="img"
+    style.aspect-ratio={F64(drawing.width) / F64(drawing.height)}
+    on.mount={attach(element)}
+    ...
+  ></canvas>
 }
 
-pub fn paint(surface: HTMLCanvasElement, drawing: Drawing, density: F64 = full_density) {
+pub fn paint(surface: HTMLCanvasElement, drawing: Drawing, pixels_wide: Int) {
+  scale = F64(pixels_wide) / F64(drawing.width)
+
   // Setting the size also wipes the canvas.
-  surface.width = F64(drawing.width) * density
-  surface.height = F64(drawing.height) * density
+  surface.width = pixels_wide
+  surface.height = pixels_wide * drawing.height / drawing.width
   pen = surface.get_context("2d") else return
-  pen.scale(density, density)
+  pen.scale(scale, scale)
   pen.line_join = :round
   pen.line_cap = :round
   for mark in drawing.marks {

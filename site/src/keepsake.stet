@@ -6,6 +6,8 @@ import ./color { hex }
 import ./drawing { Drawing, Line, Mark }
 import ./paths
 
+const pixels_wide = 2400
+
 // The dot is in the same place in every look, so the painted and gray ones work as a slide show.
 fn with_dot(picture: Drawing) -> Drawing {
   center = (F64(picture.width) / 2.0, F64(picture.height) / 2.0)
@@ -22,7 +24,7 @@ pub action save(picture: Drawing, name: Text) {
   skip if running
 
   surface = document.create_element("canvas")
-  canvas.paint(surface, with_dot(picture))
+  canvas.paint(surface, with_dot(picture), pixels_wide)
   if await surface.blob("image/png") is some(blob) {
     Files.download(File([blob], "{name}.png", type: "image/png"))
   } else {

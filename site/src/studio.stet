@@ -84,7 +84,7 @@ view PlaceButton(place: Place) {
     aria-pressed={sitting.scene.place == place}
     on.click={sitting.show_studio(Scene { ..sitting.scene, place }, sitting.look)}
   >
-    <Canvas class="thumbnail" drawing={@thumbnail} density={0.15} aria-hidden="true"/>
+    <Canvas class="thumbnail" drawing={@thumbnail} aria-hidden="true"/>
     {place.title}
   </button>
 }

@@ -31,7 +31,9 @@ pub view Welcome() {
     </div>
     <Triptych/>
     <ol>
-      <Step title="Stare">"Hold your gaze on a dot for 15 seconds, with a colored shape beside it."</Step>
+      <Step title="Stare">
+        "Hold your gaze on a dot for 15 seconds, with a colored shape beside it."
+      </Step>
       <Step title="Match">
         "The shape goes, and its ghost stays. Drag until a swatch matches it, and mark when it fades."
       </Step>
@@ -47,7 +49,11 @@ view Triptych() {
   live sample = Landscape(Scene {}, Eyes(notebook.matches))
 
   <figure>
-    <div class="slices" role="img" aria-label="A mountain lake in strange colors, in gray, and in natural colors">
+    <div
+      class="slices"
+      role="img"
+      aria-label="A mountain lake in strange colors, in gray, and in natural colors"
+    >
       <Canvas drawing={@sample.drawing(:painted)} aria-hidden="true"/>
       <Canvas class="middle" drawing={@sample.drawing(:gray)} aria-hidden="true"/>
       <Canvas class="last" drawing={@sample.drawing(:predicted)} aria-hidden="true"/>

@@ -28,8 +28,9 @@ pub fn draw(matches: [Match]) -> Drawing {
 // The line fills the seams between segments.
 fn segment(hue: F64, inner: F64, outer: F64, fill: Rgb) -> Mark {
   half = tau / F64(hue_count) / 2.0
-  corners = [(-half, inner), (-half, outer), (half, outer), (half, inner)]
-    .map(((turn, radius)) => around(center, hue + turn, radius))
+  corners = [(-half, inner), (-half, outer), (half, outer), (half, inner)].map(
+    ((turn, radius)) => around(center, hue + turn, radius)
+  )
   Mark { path: paths.polygon(corners), fill, line: Line { color: fill, width: 1.5 } }
 }
 
