@@ -8,6 +8,7 @@ import ./canvas { Canvas }
 import ./chip { Chip }
 import ./eyes { Match }
 import ./notebook
+import ./session
 import ./trials
 import ./wheel
 
@@ -91,7 +92,11 @@ action forget_all() {
     is_destructive: true,
   )
 
-  if not is_sure { return }
-  remove.stop()
-  notebook.clear()
+  if is_sure {
+    remove.stop()
+    notebook.clear()
+  }
+
+  // Enter that's held down would otherwise open and close the dialog fast enough to flash.
+  await sleep(Duration.from_ms(session.steady_ms))
 }

@@ -58,6 +58,7 @@ test "starting over asks first, and then repaints for typical eyes" {
   tab.click("Start over with new eyes")
   tab.click("Cancel")
   expect saved_matches(tab).size == 6
+  wait(600ms)
   tab.click("Start over with new eyes")
   tab.click("Forget them")
   wait(1s)
@@ -84,4 +85,17 @@ test "two tabs that both remove a match keep each other's changes" {
   tab.click("Undo")
   expect saved_matches(other) == skewed_matches(4)[1..]
   expect other.texts(rows) == tab.texts(rows)
+}
+
+test "pressing Enter again and again doesn't make the question flash" {
+  tab = open_page(matches: skewed_matches(6))
+  tab.focus("Start over with new eyes")
+  var openings = 0
+  for _ in 0..20 {
+    tab.press("enter")
+    if tab.is_visible("Forget them") { openings += 1 }
+    wait(50ms)
+  }
+
+  expect 1 <= openings <= 3 and saved_matches(tab).size == 6
 }

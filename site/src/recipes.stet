@@ -7,12 +7,13 @@ import ./paints { Recipe }
 data Row { position: Int, name: Text, reach: Text }
 Row is fields.Fields
 
+// Nothing sorts, since rows of bright colors that changed places at each press could flash.
 const columns = [
-  data_table.column("name", "Shade"),
+  data_table.column("name", "Shade", sortable: false),
   data_table.column("wanted", "Wanted", sortable: false, has_data: false),
   data_table.column("paint", "Painted", sortable: false, has_data: false),
   data_table.column("predicted", "Predicted", sortable: false, has_data: false),
-  data_table.column("reach", "Reach"),
+  data_table.column("reach", "Reach", sortable: false),
 ]
 
 pub view Recipes(recipes: List<Recipe>) {
