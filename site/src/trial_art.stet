@@ -36,7 +36,7 @@ pub fn comparison(shape: Shape, swatch: Rgb) -> Drawing {
 
 fn path_of(shape: Shape, center: Point) -> Text {
   match shape {
-    :star => paths.radial(center, 12, angle => size * (0.82 + 0.2 * (6.0 * angle).cos()))
+    :star => paths.radial(center, 10, angle => size * (0.84 + 0.24 * (5.0 * angle).cos()))
     :flower => paths.radial(center, 180, angle => size * (0.66 + 0.34 * (3.0 * angle).cos().abs()))
     :gem => paths.radial(center, 6, _ => size)
     :heart => traced(center, heart_at)
