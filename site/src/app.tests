@@ -91,3 +91,8 @@ test "the page fits a phone either way up, and the dot keeps still" {
   mark_fade(tab)
   expect_inside(tab, css("button, canvas, h1, p"), width, height)
 }
+
+test "random use doesn't break the page" {
+  set_time_limit(120s)
+  open_page(matches: helpers.skewed_matches(each(0, 5))).run_random_steps(40)
+}

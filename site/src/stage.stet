@@ -64,6 +64,13 @@ view Field() {
   var grip: Grip? = none
   live drawing = drawing_of(sitting.screen)
 
+  // A pointer that has been held still since the last trial starts from the new swatch.
+  task renew_grip {
+    restart on sitting.is_adjusting
+
+    if edit @grip is some(held) { held.aim = sitting.swatch_aim }
+  }
+
   fn drag(event: PointerEvent) {
     held = @grip else return
     if event.id != held.pointer { return }

@@ -1,4 +1,4 @@
-import test_tabs { css, wait }
+import test_tabs { BoundingBox, css, wait }
 import ./color { Tint, hex }
 import ./helpers {
   heading, mark_fade, open_first_ghost, open_page, patch_color, reach, saved_matches, swatch_color,
@@ -89,6 +89,9 @@ test "the swatch takes the color that's pressed on the pad" {
   under = helpers.color_in(tab, css(".pad canvas"), 0.25, 0.25) else panic("there's no pad")
   expect chosen.squared_distance(Tint { a: -60, b: 60 }) <= 9
   expect chosen.squared_distance(under.tint()) <= 64
+  (pad, puck) = (tab.bounding_box(css(".pad")), tab.bounding_box(css(".puck")))
+  expect (puck.x + puck.width / 2.0).is_near(pad.x + side * 0.25, 2.0)
+  expect (puck.y + puck.height / 2.0).is_near(pad.y + side * 0.25, 2.0)
 }
 
 test "a double press marks the fade, but doesn't keep the match as well" {
@@ -138,4 +141,29 @@ test "stopping a stare and starting again doesn't skip the rest" {
   tab.click("Find my ghost colors")
   wait(7900ms)
   expect heading(tab) == "Rest your eyes" and saved_matches(tab).is_empty()
+}
+
+test "a drag that's held into the next trial doesn't bring the last swatch with it" {
+  tab = open_first_ghost()
+  for _ in 0..5 { tab.press("left") }
+  tab.point_at(css(".field"), 100.0, 100.0)
+  tab.pointer_down()
+  mark_fade(tab)
+  tab.press("space")
+  reach(tab, "Match the ghost")
+  tab.point_at(css(".field"), 100.0, 150.0)
+  wait(1s)
+  expect swatch_color(tab) == Tint { a: 0, b: -30 }.on_field()
+}
+
+test "a rest is gray from edge to edge, and its ring shows the time that's left" {
+  tab = open_page()
+  wait(1s)
+  tab.click("Find my ghost colors")
+  wait(2s)
+  expect (tab.attribute(css("main"), "style") else "").contains("rgb(174, 174, 174)")
+  expect tab.bounding_box(css("main"))
+    == BoundingBox { x: 0.0, y: 0.0, width: 1280.0, height: 800.0 }
+  (share, _) = (tab.attribute(css(".ring"), "stroke-dasharray") else "").cut(' ')
+  expect (share.to_float() else 0.0).is_near(0.75, 0.03)
 }
