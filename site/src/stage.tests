@@ -167,3 +167,16 @@ test "a rest is gray from edge to edge, and its ring shows the time that's left"
   (share, _) = (tab.attribute(css(".ring"), "stroke-dasharray") else "").cut(' ')
   expect (share.to_float() else 0.0).is_near(0.75, 0.03)
 }
+
+test "the swatch glides to a color that's far off, and doesn't jump" {
+  tab = open_first_ghost()
+  tab.set_frame_rate(60)
+  wait(500ms)
+  tab.point_at(css(".field"), 100.0, 100.0)
+  tab.pointer_down()
+  tab.point_at(css(".field"), 400.0, 100.0)
+  wait(100ms)
+  expect 20 < (swatch_color(tab) else panic("there's no swatch")).tint().a < 80
+  wait(400ms)
+  expect swatch_color(tab) == Tint { a: 120, b: 0 }.on_field()
+}
