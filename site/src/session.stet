@@ -31,6 +31,7 @@ pub type Session {
   pub readonly queued: Screen? = none,
 }
   claim if @queued is some(next) { may_follow(@screen, @age_ms, next) }
+  claim if @queued is some(next) { not is_earned(next) or next is :reviewing(_, _) }
   // Nothing flashes, since a screen never gives way in its first half second.
   claim every method {
     if @screen != old @screen { old @age_ms >= 500 and @age_ms == 0 }
@@ -38,6 +39,21 @@ pub type Session {
   claim every method {
     if @screen != old @screen { may_follow(old @screen, old @age_ms, @screen) }
   }
+  // Whatever is pressed, a step that has been called off never leads on to the next one.
+  claim every method {
+    if is_called_off(old self) {
+      is_called_off(self) or (not is_earned(@screen) and @age_ms == 0)
+    }
+  }
+
+// These screens count on what the eyes were doing just before.
+spec fn is_earned(screen: Screen) -> Bool {
+  screen is :staring(_) | :matching(_) | :reviewing(_, _) | :blooming(_)
+}
+
+spec fn is_called_off(session: Session) -> Bool {
+  session.queued is some(next) and not is_earned(next)
+}
 
 // A stare comes only after a whole rest, and the rest of a trial is about what was stared at.
 spec fn may_follow(was: Screen, age_ms: Int, next: Screen) -> Bool {
@@ -130,6 +146,16 @@ pub fn Session.mark_fade(edit self) {
 
 // A rest, a stare or a ghost is spoiled if the person has been looking at something else.
 pub fn Session.interrupt(edit self) {
+  claim @queued == match (old @queued, @screen) {
+    (none, :resting(subject) | :staring(subject)) => some(Screen.paused(subject))
+    (none, :matching(patch)) => some(Screen.paused(:patch(patch)))
+    else => old @queued
+  }
+
+  // No rest or stare goes on counting, and no ghost can still be marked.
+  claim if @screen is :resting(_) | :staring(_) { is_called_off(self) }
+  claim if @screen is :matching(_) { is_called_off(self) or old @queued is some(:reviewing(_, _)) }
+
   if @queued is not none { return }
   match @screen {
     :resting(subject) | :staring(subject) => @queued = :paused(subject)

@@ -43,6 +43,15 @@ test "a ghost that's never marked waits, and counts as lasting a minute" {
   expect session.screen == :reviewing(coral, 60_000)
 }
 
+test "an interrupted rest or stare is paused, whatever its subject and however far it had got" {
+  subject = each(Subject.patch(coral), Subject.landscape(Scene {}))
+  var session = Session(:resting(subject))
+  run(edit session, each(0, 4000, 8000, 8100, 15_000, 23_100))
+  session.interrupt()
+  run(edit session, 30_000)
+  expect session.screen == :paused(subject)
+}
+
 test "an interrupted match has to be started again" {
   var session = matching_coral()
   session.interrupt()

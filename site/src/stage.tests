@@ -33,6 +33,35 @@ test "going to another tab spoils a stare, which then starts again from its rest
   expect heading(tab) == "Rest your eyes"
 }
 
+test "going to another tab spoils each timed step, and a whole rest follows" {
+  set_time_limit(120s)
+  (button, step) = each(
+    ("Find my ghost colors", "Rest your eyes"),
+    ("Find my ghost colors", "Match the ghost"),
+    ("Watch it bloom", "Rest your eyes"),
+    ("Watch it bloom", "Keep your eyes on the dot"),
+  )
+
+  tab = open_page()
+  tab.click("Just show me")
+  reach(tab, "Painted for typical eyes")
+  tab.click(button)
+  reach(tab, step)
+  wait(5s)
+  tab.hide()
+  wait(1s)
+  tab.show()
+  wait(1s)
+  expect heading(tab) == "Paused" and patch_color(tab) is none
+  tab.press("space")
+  wait(7900ms)
+  expect heading(tab) == "Rest your eyes"
+  wait(1s)
+  expect heading(tab) == "Keep your eyes on the dot" and saved_matches(tab).is_empty()
+  expect tab.name_of(css(".field canvas"))
+    == if button == "Watch it bloom" { "Mountain lake, painted" } else { "Coral heart" }
+}
+
 test "a match is stored with the very colors that were on the canvas, and the time it lasted" {
   tab = open_page()
   tab.click("Find my ghost colors")
