@@ -39,6 +39,8 @@ pub type Session {
   claim every method {
     if @screen != old @screen { may_follow(old @screen, old @age_ms, @screen) }
   }
+  // Only the passing of time ages or replaces a screen, so no press can shorten a rest.
+  claim every method except [advance] { @screen == old @screen and @age_ms == old @age_ms }
   // Whatever is pressed, a step that has been called off never leads on to the next one.
   claim every method {
     if is_called_off(old self) {
@@ -102,6 +104,7 @@ fn Screen.successor(self) -> Screen? {
 
 pub fn Session.new(first: Screen) -> Session {
   proved require first.is_free_to_enter()
+  claim not is_earned(result.screen) and result.age_ms == 0
 
   Session { screen: first }
 }
@@ -112,7 +115,21 @@ pub fn Session.advance(edit self, ms: u8) {
   claim @age_ms <= old @age_ms + ms
 
   // Nobody is kept waiting once the screen has been steady.
-  claim if old @age_ms >= 500 and old @queued is some(next) { @screen == next }
+  claim if old @age_ms >= 500 and old @queued is some(next) {
+    @screen == next and @age_ms == 0 and @queued is none
+  }
+
+  // A step that's left alone ends on time. Until then it ages, and a request waits its turn.
+  spec waited = Session { ..old self, age_ms: min(old @age_ms + ms, 60_000) }
+  claim if old @age_ms < 500 { self == waited }
+  claim if old @queued is none {
+    self == match old @screen {
+      :resting(subject) if old @age_ms >= 8000 => Session { screen: :staring(subject) }
+      :staring(:patch(patch)) if old @age_ms >= 15_000 => Session { screen: :matching(patch) }
+      :staring(:landscape(scene)) if old @age_ms >= 20_000 => Session { screen: :blooming(scene) }
+      else => waited
+    }
+  }
 
   if @due() is some(next) {
     self = Session { screen: next }
@@ -141,6 +158,11 @@ pub fn Session.go(edit self, next: Screen) {
 pub fn Session.is_listening(self) -> Bool { @queued is none and @age_ms >= steady_ms }
 
 pub fn Session.mark_fade(edit self) {
+  claim @queued == match (old @queued, @screen) {
+    (none, :matching(patch)) if @age_ms >= 500 => some(Screen.reviewing(patch, @age_ms))
+    else => old @queued
+  }
+
   if @is_listening() and @screen is :matching(patch) { @queued = :reviewing(patch, @age_ms) }
 }
 

@@ -62,6 +62,19 @@ test "going to another tab spoils each timed step, and a whole rest follows" {
     == if button == "Watch it bloom" { "Mountain lake, painted" } else { "Coral heart" }
 }
 
+test "a page that stalls can't skip a rest" {
+  tab = open_page()
+  tab.click("Find my ghost colors")
+  reach(tab, "Rest your eyes")
+
+  // Each of these frames counts as a quarter of a second, so the rest needs about 29 more.
+  tab.set_frame_rate(1)
+  wait(25s)
+  expect heading(tab) == "Rest your eyes"
+  wait(10s)
+  expect heading(tab) == "Keep your eyes on the dot"
+}
+
 test "a match is stored with the very colors that were on the canvas, and the time it lasted" {
   tab = open_page()
   tab.click("Find my ghost colors")
