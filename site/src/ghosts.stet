@@ -9,6 +9,7 @@ import ./chip { Chip }
 import ./eyes { Match }
 import ./notebook
 import ./session
+import ./sitting
 import ./trials
 import ./wheel
 
@@ -31,7 +32,11 @@ pub view Ghosts() {
         "Each color of the outer ring should leave you the ghost that's just inside it. "
         "The dots are your matches."
       </p>
-      <Canvas class="wheel" drawing={wheel.draw(notebook.matches)} aria-label="Your ghost wheel"/>
+      <Canvas
+        class="wheel"
+        drawing={wheel.draw(sitting.painted_for)}
+        aria-label="Your ghost wheel"
+      />
     </div>
     <div class="stack">
       <Matches/>

@@ -8,13 +8,15 @@ import ./eyes { Match }
 data Saved { matches: List<Match> }
 Saved is Json
 
+// A page that's open hears of this as it would of another tab's change.
+pub fn save_matches(tab: BrowserTab, matches: [Match]) {
+  tab.store(:local, "notebook", json.encode(Saved { matches }))
+}
+
 // A low frame rate makes the long stares quick to test.
 pub fn open_page(matches: [Match] = []) -> BrowserTab {
   tab = open_blank_tab()
-  if not matches.is_empty() {
-    tab.store(:local, "notebook", json.encode(Saved { matches }))
-  }
-
+  if not matches.is_empty() { save_matches(tab, matches) }
   tab.set_frame_rate(5)
   tab.visit("/")
   tab
@@ -73,4 +75,24 @@ pub fn skewed_matches(count: Size) -> List<Match> {
 pub fn sky_color(tab: BrowserTab) -> Rgb {
   color_in(tab, css(":is(.field, .easel) canvas:last-of-type"), 0.01, 0.01)
     else panic("there's no picture")
+}
+
+// Pokes the page twelve times, 100 ms apart. What `look` sees has to follow, but to last for half a
+// second each time.
+pub fn expect_steady<T: Equal + Copy + Owned>(tab: BrowserTab, poke: fn(Int), look: fn() -> T) {
+  tab.set_frame_rate(20)
+  wait(1s)
+  var seen = look(), changed_at = List<Moment>()
+  for step in 0..18 {
+    if step < 12 { poke(step) }
+
+    // A steady page answers a poke at once, so looking any later would date that change too late.
+    now_seen = look()
+    if now_seen != seen { changed_at.push(Clock.now()) }
+    seen = now_seen
+    wait(100ms)
+  }
+
+  expect changed_at.size >= 2
+  for i in 1..changed_at.size { expect changed_at[i] - changed_at[i - 1] >= 500ms }
 }

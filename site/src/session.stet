@@ -1,5 +1,5 @@
-// Decides what's on the screen, and when it may change. The page draws a session's screen, and has
-// no other way to change it.
+// Decides what's on the screen, and when it may change. The page draws a session's screen, painted
+// for that session's matches, and has no other way to change it.
 import ./color { Rgb }
 import ./eyes { FadeMs, Match }
 import ./scene { Look, Scene }
@@ -23,24 +23,32 @@ pub type Screen =
   | reviewing(Patch, FadeMs)
   | blooming(Scene)
 
-// `age_ms` is how long the screen has been showing, up to a minute. `queued` is a screen that has
-// been asked for, which comes as soon as this one has been steady for long enough.
+// `painted_for` is the saved matches as they were when the screen was put up, and `age_ms` is how
+// long ago that was, up to a minute. `queued` is a screen that has been asked for, which comes as
+// soon as this one has been steady for long enough.
 pub type Session {
   pub readonly screen: Screen = :welcome,
+  pub readonly painted_for: List<Match> = [],
   pub readonly age_ms: FadeMs = 0,
   pub readonly queued: Screen? = none,
 }
   claim if @queued is some(next) { may_follow(@screen, @age_ms, next) }
   claim if @queued is some(next) { not is_earned(next) or next is :reviewing(_, _) }
-  // Nothing flashes, since a screen never gives way in its first half second.
+  // Nothing flashes, since a screen is never replaced or repainted in its first half second.
   claim every method {
-    if @screen != old @screen { old @age_ms >= 500 and @age_ms == 0 }
+    if @screen != old @screen or @painted_for != old @painted_for {
+      old @age_ms >= 500 and @age_ms == 0
+    }
+  }
+  // A picture keeps its paints for as long as it's stared at.
+  claim every method {
+    if @screen == old @screen and is_earned(@screen) { @painted_for == old @painted_for }
   }
   claim every method {
     if @screen != old @screen { may_follow(old @screen, old @age_ms, @screen) }
   }
   // Only the passing of time ages or replaces a screen, so no press can shorten a rest.
-  claim every method except [advance] { @screen == old @screen and @age_ms == old @age_ms }
+  claim every method except [advance] { self == Session { ..old self, queued: @queued } }
   // Whatever is pressed, a step that has been called off never leads on to the next one.
   claim every method {
     if is_called_off(old self) {
@@ -102,45 +110,56 @@ fn Screen.successor(self) -> Screen? {
   }
 }
 
-pub fn Session.new(first: Screen) -> Session {
+pub fn Session.new(first: Screen, saved: [Match]) -> Session {
   proved require first.is_free_to_enter()
   claim not is_earned(result.screen) and result.age_ms == 0
 
-  Session { screen: first }
+  Session { screen: first, painted_for: saved }
 }
 
-// Lets a frame's time pass. This is the only place where the screen changes.
-pub fn Session.advance(edit self, ms: u8) {
+// Lets a frame's time pass. This is the only place where the screen changes, or takes up the
+// matches that are now saved.
+pub fn Session.advance(edit self, ms: u8, saved: [Match]) {
   // The age never runs ahead of the time that has really passed.
   claim @age_ms <= old @age_ms + ms
 
   // Nobody is kept waiting once the screen has been steady.
-  claim if old @age_ms >= 500 and old @queued is some(next) {
-    @screen == next and @age_ms == 0 and @queued is none
-  }
+  claim if old @age_ms >= 500 and old @queued is some(next) { self == put_up(next, saved) }
 
-  // A step that's left alone ends on time. Until then it ages, and a request waits its turn.
+  // A step that's left alone ends on time, and a steady picture catches up with the saved matches.
+  // Until then a screen ages, and a request waits its turn.
   spec waited = Session { ..old self, age_ms: min(old @age_ms + ms, 60_000) }
   claim if old @age_ms < 500 { self == waited }
   claim if old @queued is none {
     self == match old @screen {
-      :resting(subject) if old @age_ms >= 8000 => Session { screen: :staring(subject) }
-      :staring(:patch(patch)) if old @age_ms >= 15_000 => Session { screen: :matching(patch) }
-      :staring(:landscape(scene)) if old @age_ms >= 20_000 => Session { screen: :blooming(scene) }
+      :resting(subject) if old @age_ms >= 8000 => put_up(:staring(subject), saved)
+      :staring(:patch(patch)) if old @age_ms >= 15_000 => put_up(:matching(patch), saved)
+      :staring(:landscape(scene)) if old @age_ms >= 20_000 => put_up(:blooming(scene), saved)
+      :welcome | :studio(_, _) if old @age_ms >= 500 and old @painted_for != saved =>
+        put_up(old @screen, saved)
       else => waited
     }
   }
 
-  if @due() is some(next) {
-    self = Session { screen: next }
+  if @due(saved) is some(next) {
+    self = Session { screen: next, painted_for: saved }
   } else {
     @age_ms = min(@age_ms + ms, eyes.longest_fade_ms)
   }
 }
 
-fn Session.due(self) -> Screen? {
+spec fn put_up(screen: Screen, saved: [Match]) -> Session { Session { screen, painted_for: saved } }
+
+// Whether the screen should be put up again, for matches that have changed. A step of a trial or a
+// viewing is left as it is.
+pub fn Session.needs_repaint(self, saved: [Match]) -> Bool {
+  @screen.subject() is none and @painted_for != saved
+}
+
+fn Session.due(self, saved: [Match]) -> Screen? {
   if @age_ms < steady_ms { return none }
   if @queued is some(next) { return next }
+  if @needs_repaint(saved) { return @screen }
   if @age_ms < (try @screen.duration_ms()) { return none }
   @screen.successor()
 }

@@ -4,17 +4,17 @@ const teal_ghost = color.hex(0x90b8b4)
 
 // Frames come every 100 ms here, and a change of screen takes one of its own.
 fn run(edit session: Session, ms: Int) {
-  for _ in 0..ms / 100 { session.advance(100) }
+  for _ in 0..ms / 100 { session.advance(100, []) }
 }
 
 fn matching_coral() -> Session {
-  var session = Session(:resting(:patch(coral)))
+  var session = Session(:resting(:patch(coral)), [])
   run(edit session, 23_200)
   session
 }
 
 test "a trial is a rest, a stare, and then a match" {
-  var session = Session(:resting(:patch(coral)))
+  var session = Session(:resting(:patch(coral)), [])
   run(edit session, 8000)
   expect session.screen == :resting(:patch(coral))
   run(edit session, 15_100)
@@ -28,7 +28,7 @@ test "a trial is a rest, a stare, and then a match" {
 }
 
 test "a landscape is stared at for 20 seconds, and then stays gray" {
-  var session = Session(:resting(:landscape(Scene {})))
+  var session = Session(:resting(:landscape(Scene {})), [])
   run(edit session, 28_100)
   expect session.screen == :staring(:landscape(Scene {}))
   run(edit session, 100_000)
@@ -45,7 +45,7 @@ test "a ghost that's never marked waits, and counts as lasting a minute" {
 
 test "an interrupted rest or stare is paused, whatever its subject and however far it had got" {
   subject = each(Subject.patch(coral), Subject.landscape(Scene {}))
-  var session = Session(:resting(subject))
+  var session = Session(:resting(subject), [])
   run(edit session, each(0, 4000, 8000, 8100, 15_000, 23_100))
   session.interrupt()
   run(edit session, 30_000)
@@ -76,7 +76,7 @@ type Move = wait(u8) | begin_coral | begin_green | leave | mark | interrupt
 test "whatever is pressed, screens are steady and a match is of the last color shown" (
   moves: List<Move>,
 ) {
-  var session = Session(:resting(:patch(coral)))
+  var session = Session(:resting(:patch(coral)), [])
   var shown = copy session.screen, shown_ms = 0, last_color: Rgb? = none
   for move in moves {
     match move {
@@ -89,7 +89,7 @@ test "whatever is pressed, screens are steady and a match is of the last color s
     }
 
     for _ in 0..(if move is :wait(frames) { Int(frames) } else { 1 }) {
-      session.advance(200)
+      session.advance(200, [])
       shown_ms += 200
       if session.screen == shown { continue }
       expect shown_ms >= 500

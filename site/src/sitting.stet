@@ -10,13 +10,20 @@ import ./trials { Patch }
 pub var scene = Scene {}
 pub var look = Look.painted
 
-var session =
-  Session(if notebook.matches.is_empty() { :welcome } else { :studio(Scene {}, :painted) })
+var session = Session(
+  if notebook.matches.is_empty() { :welcome } else { :studio(Scene {}, :painted) },
+  notebook.matches,
+)
 
 var swatch = Swatch()
 
 pub live screen = @session.screen
 pub live age_ms = @session.age_ms
+
+// Every picture is painted for these, and not for the notebook's, which can change fast enough to
+// flash.
+pub live painted_for = @session.painted_for
+
 pub live is_adjusting = @screen is :matching(_) | :reviewing(_, _)
 pub live swatch_aim = @swatch.aim
 pub live swatch_color = @swatch.shown.on_field()
@@ -26,8 +33,9 @@ pub live bloom_ms = eyes.usual_fade_ms(notebook.matches).clamp(4000, 15_000)
 pub live has_bloomed = @screen is :blooming(_) and @age_ms >= @bloom_ms
 
 // On other screens there's nothing to time, and the page takes no frames.
-live needs_frames =
-  not @session.is_listening() or @screen is not (:welcome | :studio(_, _) | :paused(_))
+live needs_frames = not @session.is_listening()
+  or @session.needs_repaint(notebook.matches)
+  or @screen is not (:welcome | :studio(_, _) | :paused(_))
 
 task keep_time {
   run while @needs_frames
@@ -39,7 +47,7 @@ task keep_time {
     // A longer gap means that the page wasn't being shown, so most of it doesn't count.
     ms = u8((now - last_frame).clamp(0, 255))
     last_frame = now
-    @session.advance(ms)
+    @session.advance(ms, notebook.matches)
     if @screen is :resting(_) { @swatch = Swatch() } else { @swatch.glide(ms) }
   }
 }

@@ -114,7 +114,7 @@ fn drawing_of(screen: Screen) -> Drawing {
 }
 
 fn landscape_drawing(shown: Scene, look: Look) -> Drawing {
-  Landscape(shown, Eyes(notebook.matches)).drawing(look)
+  Landscape(shown, Eyes(sitting.painted_for)).drawing(look)
 }
 
 fn description_of(screen: Screen) -> Text {

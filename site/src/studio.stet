@@ -14,7 +14,7 @@ import ./sitting
 import ./trials { round_size }
 
 pub view Studio(shown: Scene, look: Look) {
-  live landscape = Landscape(shown, Eyes(notebook.matches))
+  live landscape = Landscape(shown, Eyes(sitting.painted_for))
   live drawing = @landscape.drawing(look)
 
   <main class="studio" tabindex="-1" autofocus>
@@ -49,7 +49,7 @@ pub view Studio(shown: Scene, look: Look) {
 }
 
 view Controls(on.save) {
-  live count = notebook.matches.size
+  live count = sitting.painted_for.size
 
   <aside>
     <div class="offer">

@@ -46,7 +46,7 @@ pub view Welcome() {
 
 // One landscape, cut into three of its looks.
 view Triptych() {
-  live sample = Landscape(Scene {}, Eyes(notebook.matches))
+  live sample = Landscape(Scene {}, Eyes(sitting.painted_for))
 
   <figure>
     <div

@@ -1,0 +1,78 @@
+// The pictures follow the saved matches, which can change as fast as a key repeats.
+import test_tabs { BrowserTab, css, role, wait }
+import ./color { Rgb, Tint }
+import ./eyes { Match }
+import ./helpers {
+  color_in, expect_steady, open_page, reach, save_matches, saved_matches, skewed_matches, sky_color,
+}
+
+with test_tabs
+
+// Each turn gives very different eyes from the one before, and so very different paints.
+fn turned_matches(turn: Int) -> List<Match> {
+  skewed_matches(6).map(it => Match {
+    ..it,
+    ghost: Tint.polar(it.stared_at.tint().hue() + F64(turn), 60.0).on_field(),
+  })
+}
+
+// A sample of all that the studio paints from the matches: its picture, wheel and table of paints.
+fn studio_colors(tab: BrowserTab) -> (Rgb, Rgb?, List<Text>) {
+  (
+    sky_color(tab),
+    color_in(tab, role(:img, "Your ghost wheel"), 0.5, 0.17),
+    tab.texts(css("[aria-labelledby=paints] tbody tr")),
+  )
+}
+
+test "removing matches quickly repaints the studio at most twice a second" {
+  set_time_limit(120s)
+  tab = open_page(matches: skewed_matches(12))
+  tab.focus("Remove match 1")
+  expect_steady(tab, _ => tab.press("enter"), () => studio_colors(tab))
+  expect saved_matches(tab).is_empty()
+
+  // It ends up just as it would be for someone who had no matches.
+  last = studio_colors(tab)
+  tab.reload()
+  tab.click("Just show me")
+  reach(tab, "Painted for typical eyes")
+  expect studio_colors(tab) == last
+}
+
+test "new matches and new looks share the same half second" {
+  set_time_limit(120s)
+  tab = open_page(matches: skewed_matches(6))
+  expect_steady(
+    tab,
+    turn => if turn % 2 == 0 {
+      save_matches(tab, turned_matches(turn))
+    } else {
+      tab.click(if turn % 4 == 1 { "Predicted" } else { "Painted" })
+    },
+    () => studio_colors(tab),
+  )
+}
+
+test "another tab's changes repaint the first screen at most twice a second" {
+  set_time_limit(120s)
+  tab = open_page()
+  expect_steady(
+    tab,
+    turn => save_matches(tab, turned_matches(turn)),
+    () => color_in(tab, css(".slices canvas:first-child"), 0.01, 0.01),
+  )
+}
+
+test "another tab's change leaves a stare alone, and shows once the studio is back" {
+  tab = open_page(matches: skewed_matches(6))
+  paint = sky_color(tab)
+  tab.click("Watch it bloom")
+  reach(tab, "Keep your eyes on the dot")
+  save_matches(tab, turned_matches(0))
+  wait(2s)
+  expect sky_color(tab) == paint
+  tab.click("Stop")
+  reach(tab, "Painted for your eyes")
+  expect sky_color(tab) != paint
+}
