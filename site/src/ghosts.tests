@@ -99,3 +99,22 @@ test "pressing Enter again and again doesn't make the question flash" {
 
   expect 1 <= openings <= 3 and saved_matches(tab).size == 6
 }
+
+// The list answers each press at once, so its samples can change places quickly, and those below it
+// can move. WCAG counts that as a flash only if it fills a quarter of some 341 by 256 pixels.
+test "the tables' color samples are too small and far apart to make a flash" {
+  set_time_limit(120s)
+  tab = open_page(matches: skewed_matches(12))
+  tab.resize(each(360, 740, 1280), 800)
+  samples = tab.bounding_boxes(css(".blot"))
+  expect samples.size == 12 * 2 + 18 * 3
+  for left in samples {
+    for top in samples {
+      // This is larger by one sample, so that it takes in any that a real field would only touch.
+      (x, y) = (left.x, top.y)
+      (right, bottom) = (x + 341.0 + left.width, y + 256.0 + top.height)
+      inside = samples.filter(it => x <= it.x < right and y <= it.y < bottom)
+      expect inside.sum(it => it.width * it.height) < 341.0 * 256.0 / 4.0
+    }
+  }
+}
