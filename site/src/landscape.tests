@@ -1,3 +1,4 @@
+import ./helpers { skewed_matches }
 import ./scene { Place }
 
 fn fills(chosen: Scene, look: Look) -> List<Rgb> {
@@ -7,6 +8,41 @@ fn fills(chosen: Scene, look: Look) -> List<Rgb> {
 test "the painted picture has only colors from the paint box" {
   box = paints.paint_box()
   expect fills(Scene { place: each(Place.all) }, :painted).all(fill => box.has(fill))
+}
+
+// The colors that are as light as the blank screen, found from a screen's own bytes and not from
+// the paint box. More green is always lighter.
+fn screen_colors() -> List<Rgb> {
+  var found = List<Rgb>()
+  for red in 0..=255 by 3 {
+    for blue in 0..=255 by 3 {
+      column = List.filled_by(256, green => Rgb { red: u8(red), green: u8(green), blue: u8(blue) })
+      found.push(column[column.partition_point(it => it.lightness() < 0.75)])
+    }
+  }
+
+  found
+}
+
+fn miss(ghost: color.Tint, wanted: color.Tint) -> F64 {
+  F64(ghost.a - wanted.a).hypot(F64(ghost.b - wanted.b))
+}
+
+// Paints that are 5 apart, ghosts that are half as strong, and rounding account for under 3. An eye
+// can tell tints apart at about 20.
+test "no color of the screen's would do noticeably better than the one that a piece is drawn in" {
+  set_time_limit(120s)
+  viewer = Eyes(skewed_matches(each(0, 1, 12)))
+  ghosts = screen_colors().map(it => viewer.ghost_of(it))
+  landscape = Landscape(Scene { place: each(Place.all) }, viewer)
+  marks = landscape.drawing(:painted).marks
+  drawn = Set.of(List.filled_by(marks.size, i => (landscape.pieces[i].shade.wanted, marks[i].fill)))
+  expect drawn.size >= 15
+  for (wanted, fill) in drawn {
+    aim = wanted.tint()
+    best = ghosts.map(ghost => miss(ghost, aim)).min() else panic("there are no colors")
+    expect miss(viewer.ghost_of(fill else panic("a piece is bare")), aim) <= best + 3.0
+  }
 }
 
 test "the gray picture has no color in it, and goes from dark to light" {

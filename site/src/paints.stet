@@ -20,19 +20,66 @@ pub data Prediction { paint: Rgb, ghost: Tint }
 // A shade, and how it's to be made.
 pub data Recipe { shade: Shade, paint: Rgb, ghost: Tint }
 
+// The claims' own account of the paints: every fifth tint each way, wherever a screen can show it.
+spec fn is_on_grid(tint: Tint) -> Bool {
+  tint.a % 5 == 0 and tint.b % 5 == 0 and tint.a.abs() <= 260 and tint.b.abs() <= 260
+}
+
+spec fn is_offered(tint: Tint) -> Bool {
+  is_on_grid(tint) and (tint == color.no_tint or tint.is_displayable())
+}
+
+spec fn paint_of(tint: Tint) -> Rgb {
+  if tint == color.no_tint { color.neutral } else { tint.on_field() }
+}
+
+spec fn is_paint(paint: Rgb) -> Bool {
+  any tint: Tint { is_offered(tint) and paint == paint_of(tint) }
+}
+
+// Whether this is one of the paints, and no other would leave this viewer a nearer ghost.
+pub spec fn is_best_paint(paint: Rgb, wanted: Rgb, viewer: Eyes) -> Bool {
+  is_paint(paint)
+    and (every other: Tint {
+      if is_offered(other) {
+        gap(viewer.ghost_of(paint), wanted.tint())
+          <= gap(viewer.ghost_of(paint_of(other)), wanted.tint())
+      }
+    })
+}
+
 // The colors that a screen can show at the blank screen's lightness, on a fine grid.
 pub fn paint_box() -> List<Rgb> {
   claim result.has(color.neutral)
+  claim every tint: Tint {
+    if is_offered(tint) { result.has(paint_of(tint)) }
+  }
 
-  var paints: List<Rgb> = [color.neutral]
-  for a in -strongest_paint..=strongest_paint by paint_spacing {
-    for b in -strongest_paint..=strongest_paint by paint_spacing {
-      tint = Tint { a, b }
-      if tint != color.no_tint and tint.is_displayable() { paints.push(tint.on_field()) }
+  claim every paint in result { is_paint(paint) }
+
+  tints = grid().filter(tint => tint != color.no_tint and tint.is_displayable())
+  [color.neutral] + tints.map(tint => tint.on_field())
+}
+
+fn grid() -> List<Tint> {
+  claim every tint: Tint { result.has(tint) == is_on_grid(tint) }
+
+  steps = strongest_paint / paint_spacing
+  var tints = List<Tint>()
+  for a in -steps..steps + 1 {
+    invariant every done: Tint { tints.has(done) == (is_on_grid(done) and done.a < 5 * a) }
+
+    for b in -steps..steps + 1 {
+      invariant every done: Tint {
+        tints.has(done)
+          == (is_on_grid(done) and (done.a < 5 * a or (done.a == 5 * a and done.b < 5 * b)))
+      }
+
+      tints.push(Tint { a: a * paint_spacing, b: b * paint_spacing })
     }
   }
 
-  paints
+  tints
 }
 
 // Gives each shade the paint whose predicted ghost is nearest to it. Aiming at the shade's exact

@@ -29,6 +29,8 @@ pub fn Sketch.near(edit self, point: Point, spread: F64) -> Point {
 
 // Each shade once, from the back of the picture to the front.
 pub fn Sketch.shades(self) -> List<Shade> {
+  claim every piece in @pieces { result.has(piece.shade) }
+
   var shades = List<Shade>()
   for piece in @pieces {
     if not shades.has(piece.shade) { shades.push(piece.shade) }

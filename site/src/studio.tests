@@ -1,5 +1,6 @@
-import test_tabs { css, role, wait }
-import ./color { Tint, hex }
+import test_tabs { BrowserTab, css, role, wait }
+import ./color { Rgb, Tint, hex }
+import ./eyes { Match }
 import ./helpers { heading, mark_fade, open_page, reach, saved_matches, skewed_matches, sky_color }
 
 with test_tabs
@@ -26,6 +27,33 @@ test "the sky is painted so that this person's own ghost of it is the wanted blu
   (paint, wanted) = (sky_color(tab).tint(), high_sky.tint())
   ghost = Tint.polar(paint.hue() + 210.0.to_radians(), paint.strength() / 2.0)
   expect ghost.squared_distance(wanted) <= 100
+}
+
+test "every screen draws the paints that were mixed from all the saved matches" {
+  set_time_limit(120s)
+
+  // The later matches disagree with the earlier ones, so leaving any out changes the paints.
+  matches = skewed_matches(12) + skewed_matches(12).map(it => Match { ..it, ghost: hex(0xaeaeae) })
+  mixed = Landscape(Scene {}, Eyes(matches)).recipes
+  [sky, grass] = mixed.filter(it => it.shade.name is "High sky" | "Grass").map(it => it.paint)
+    else panic("a shade is missing")
+
+  tab = open_page(matches: matches)
+  expect sky_and_grass(tab, ".easel canvas") == (sky, grass)
+  expect tab.texts(css("[aria-labelledby=paints] tbody tr .sample"))
+    == mixed.flat_map(it => [it.shade.wanted.css(), it.paint.css(), it.predicted().css()])
+  tab.click("Watch it bloom")
+  reach(tab, "Keep your eyes on the dot")
+  expect sky_and_grass(tab, ".field canvas") == (sky, grass)
+  tab.click("Stop")
+  reach(tab, "Painted for your eyes")
+  tab.click("Colors That Are Not There")
+  reach(tab, "Colors That Are Not There")
+  expect sky_and_grass(tab, ".slices canvas:first-child") == (sky, grass)
+}
+
+fn sky_and_grass(tab: BrowserTab, canvas: Str) -> (Rgb?, Rgb?) {
+  (helpers.color_in(tab, css(canvas), 0.01, 0.01), helpers.color_in(tab, css(canvas), 0.01, 0.99))
 }
 
 test "each tab shows its own look of the picture" {
