@@ -1,15 +1,11 @@
 // The gray screen on which all the staring is done. Its dot stays in one place throughout.
 import ./canvas { Canvas }
 import ./color { Tint }
-import ./drawing { Drawing }
-import ./eyes { Eyes }
 import ./guidance { Guidance }
-import ./landscape { Landscape }
 import ./notebook
-import ./scene { Look, Scene }
 import ./session { Screen }
 import ./sitting
-import ./trial_art
+import ./stage_art
 import ./trials
 
 // How far the swatch's tint moves for an arrow key, and for a drag of one pixel.
@@ -62,7 +58,7 @@ data Grip { pointer: Int, x: F64, y: F64, aim: Tint }
 // The field works like a trackpad, so the swatch can be adjusted without a glance at the pad.
 view Field() {
   var grip: Grip? = none
-  live drawing = drawing_of(sitting.screen)
+  live drawing = stage_art.draw(sitting.screen, sitting.swatch_color, sitting.painted_for)
 
   // A pointer that has been held still since the last trial starts from the new swatch.
   task renew_grip {
@@ -100,21 +96,6 @@ view Field() {
     <Canvas drawing={@drawing} aria-label={description_of(sitting.screen)}/>
     <Dot/>
   </div>
-}
-
-fn drawing_of(screen: Screen) -> Drawing {
-  match screen {
-    :staring(:patch(patch)) => trial_art.stare(patch)
-    :matching(patch) | :reviewing(patch, _) =>
-      trial_art.comparison(patch.shape, sitting.swatch_color)
-    :staring(:landscape(shown)) => landscape_drawing(shown, :painted)
-    :blooming(shown) => landscape_drawing(shown, :gray)
-    else => trial_art.blank()
-  }
-}
-
-fn landscape_drawing(shown: Scene, look: Look) -> Drawing {
-  Landscape(shown, Eyes(sitting.painted_for)).drawing(look)
 }
 
 fn description_of(screen: Screen) -> Text {

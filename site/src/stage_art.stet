@@ -1,0 +1,31 @@
+// What the stage's canvas shows on each screen.
+import ./color { Rgb }
+import ./drawing { Drawing }
+import ./eyes { Eyes, Match }
+import ./landscape { Landscape }
+import ./session { Screen }
+import ./trial_art
+
+pub fn draw(screen: Screen, swatch: Rgb, matches: [Match]) -> Drawing {
+  claim match screen {
+    // Nothing is drawn over the gray of a rest.
+    :resting(_) | :paused(_) | :welcome | :studio(_, _) => result.marks.is_empty()
+    // All that's stared at is the color that its match will be stored with.
+    :staring(:patch(patch)) =>
+      result.marks is [shape] and shape.fill == patch.color and shape.line is none
+    // The ghost's place is left gray, and the only color is the swatch's.
+    :matching(_) | :reviewing(_, _) =>
+      result.marks is [ghost, sample] and ghost.fill == color.neutral and sample.fill == swatch
+    :staring(:landscape(shown)) =>
+      identical(result, Landscape(shown, Eyes(matches)).drawing(:painted))
+    :blooming(shown) => identical(result, Landscape(shown, Eyes(matches)).drawing(:gray))
+  }
+
+  match screen {
+    :staring(:patch(patch)) => trial_art.stare(patch)
+    :matching(patch) | :reviewing(patch, _) => trial_art.comparison(patch.shape, swatch)
+    :staring(:landscape(shown)) => Landscape(shown, Eyes(matches)).drawing(:painted)
+    :blooming(shown) => Landscape(shown, Eyes(matches)).drawing(:gray)
+    else => trial_art.blank()
+  }
+}
