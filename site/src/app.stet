@@ -1,7 +1,24 @@
+import widgets/dialog
+import ./notebook
+import ./session { Session }
 import ./sitting
 import ./stage { Stage }
 import ./studio { Studio }
+import ./swatch { Swatch }
 import ./welcome { Welcome }
+
+// Whichever handler does it, a match is stored only as a finished trial gave it, with the swatch's
+// color as its ghost.
+claim before notebook.add(made) {
+  any Session.finished_match returned finished { finished == made }
+}
+
+claim before Session.finished_match(_, ghost) { any Swatch.chosen returned chosen { chosen == ghost } }
+
+// Undo puts back only a match that it took out, and they're all forgotten only after a yes.
+claim before notebook.restore(_, matched) { notebook.remove(matched) returned true }
+claim before notebook.clear() { dialog.confirm returned true }
+claim never uses Storage.set except [notebook.add, notebook.remove, notebook.restore, notebook.clear]
 
 view Page() {
   <div class="dark">

@@ -83,7 +83,7 @@ fn row_for(number: Int, matched: Match) -> Row {
 action remove(position: Int, matched: Match) {
   overlap if running
 
-  notebook.remove(matched)
+  if not notebook.remove(matched) { return }
   if await toasts.show_with_button("Match removed", "Undo") { notebook.restore(position, matched) }
 }
 

@@ -87,6 +87,14 @@ test "two tabs that both remove a match keep each other's changes" {
   expect other.texts(rows) == tab.texts(rows)
 }
 
+test "removing a match that another tab has already removed offers no Undo to store it twice" {
+  tab = open_page(matches: skewed_matches(4))
+  helpers.save_matches(tab, skewed_matches(3), is_heard: false)
+  tab.click("Remove match 4")
+  expect not tab.is_visible("Undo") and tab.count(rows) == 3
+  expect saved_matches(tab) == skewed_matches(3)
+}
+
 test "pressing Enter again and again doesn't make the question flash" {
   tab = open_page(matches: skewed_matches(6))
   tab.focus("Start over with new eyes")

@@ -9,8 +9,8 @@ data Saved { matches: List<Match> }
 Saved is Json
 
 // A page that's open hears of this as it would of another tab's change.
-pub fn save_matches(tab: BrowserTab, matches: [Match]) {
-  tab.store(:local, "notebook", json.encode(Saved { matches }))
+pub fn save_matches(tab: BrowserTab, matches: [Match], is_heard: Bool = true) {
+  tab.store(:local, "notebook", json.encode(Saved { matches }), is_heard: is_heard)
 }
 
 // A low frame rate makes the long stares quick to test.

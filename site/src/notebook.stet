@@ -12,8 +12,13 @@ pub live matches = @saved.value.matches
 
 pub fn add(made: Match) { @saved.change(it => it.matches.push(made)) }
 
-pub fn remove(unwanted: Match) {
-  @saved.change(it => if it.matches.find(unwanted) is some(at) { _ = it.matches.remove(at) })
+// Returns false if it had already gone, which a tab may not have heard.
+pub fn remove(unwanted: Match) -> Bool {
+  @saved.change(it => {
+    at = it.matches.find(unwanted) else return false
+    _ = it.matches.remove(at)
+    true
+  })
 }
 
 pub fn restore(position: Int, removed: Match) {
