@@ -7,8 +7,14 @@ pub const strongest = 120.0
 // The swatch takes this long to move by one step of tint.
 const ms_per_step = 3
 
+// The eight-sided region round the tints of that strength. A glide can bend outside their circle,
+// but not outside this. It's checked whenever the swatch is aimed.
+type Pale = Tint where it.a.abs() <= 120 and it.b.abs() <= 120 and it.a.abs() + it.b.abs() <= 170
+
 // What's shown glides after the aim, so that shaking the pointer can't make it flicker.
-pub type Swatch { pub readonly aim: Tint = color.no_tint, pub readonly shown: Tint = color.no_tint }
+pub type Swatch { pub readonly aim: Pale = color.no_tint, pub readonly shown: Tint = color.no_tint }
+  claim @shown.a.abs() <= 120 and @shown.b.abs() <= 120 and @shown.a.abs() + @shown.b.abs() <= 170
+  claim every method except [glide] { @shown == old @shown }
 
 pub fn Swatch.new() -> Swatch { Swatch {} }
 
@@ -16,14 +22,20 @@ pub fn Swatch.new() -> Swatch { Swatch {} }
 pub fn Swatch.aim_at(edit self, a: F64, b: F64) {
   claim @shown == old @shown
 
+  // A pad that has no width gives no number.
+  if not (a.is_finite() and b.is_finite()) { return }
   scale = strongest / max(a.hypot(b), strongest)
   @aim = Tint.rounded(a * scale, b * scale)
 }
 
 pub fn Swatch.glide(edit self, ms: u8) {
   claim @aim == old @aim
-  claim (@shown.a - old @shown.a).abs() * ms_per_step < ms + ms_per_step
-  claim (@shown.b - old @shown.b).abs() * ms_per_step < ms + ms_per_step
+
+  // Each way, it moves by one step in 3 ms, rounded up, or else by all that was left.
+  claim (@shown.a - old @shown.a).abs() * 3 < ms + 3
+  claim (@shown.b - old @shown.b).abs() * 3 < ms + 3
+  claim (@aim.a - @shown.a).abs() * 3 <= max(0, (@aim.a - old @shown.a).abs() * 3 - ms)
+  claim (@aim.b - @shown.b).abs() * 3 <= max(0, (@aim.b - old @shown.b).abs() * 3 - ms)
 
   steps = Int(ms).ceil_div(ms_per_step)
   @shown = Tint {
