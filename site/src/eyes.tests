@@ -1,3 +1,5 @@
+import ./trials
+
 fn at_hue(degrees: F64, strength: F64) -> Rgb {
   Tint.polar(degrees.to_radians(), strength).on_field()
 }
@@ -53,4 +55,40 @@ test "the usual fade is the median of the ghosts that were seen" {
   expect usual_fade_ms(seen) == 5000
   expect usual_fade_ms([seen[1], seen[2], matched(red, color.neutral, 900)]) == 4000
   expect usual_fade_ms([]) == 8000
+}
+
+// How far a made-up viewer's ghosts are turned from their colors, and how strong they are. The
+// swatch stops at a strength of 120, which is 59% of the strongest patch's.
+type Degrees = Int where 120 <= it <= 240
+type Percent = Int where 0 <= it <= 59
+
+test "one round of the real patches teaches any even viewer's ghosts, at every hue" (
+  turn: Degrees,
+  percent: Percent,
+  hue: u16,
+) {
+  matches = trials.patches[..trials.round_size].map(
+    patch => matched(patch.color, seen_by(turn, percent, patch.color).on_field())
+  )
+  paint = at_hue(F64(hue), 110.0)
+  expect is_close(Eyes(matches).ghost_of(paint), seen_by(turn, percent, paint))
+}
+
+fn seen_by(turn: Degrees, percent: Percent, paint: Rgb) -> Tint {
+  tint = paint.tint()
+  Tint.polar(tint.hue() + F64(turn).to_radians(), tint.strength() * F64(percent) / 100.0)
+}
+
+test "the order of the matches doesn't matter, beyond rounding" (matches: List<Match>, paint: Rgb) {
+  expect Eyes(matches).ghost_of(paint).squared_distance(Eyes(matches.reversed()).ghost_of(paint))
+    <= 2
+}
+
+test "a hue's only match counts, however many others came before or after it" {
+  (red, teal) = (at_hue(20.0, 120.0), at_hue(200.0, 120.0))
+  var matches = List.filled(100, matched(teal, color.neutral))
+  matches.insert(each(0, 50, 100), matched(red, at_hue(200.0, 100.0)))
+
+  // A hundred far-off matches of no color weigh about as much as this one, and so halve its ghost.
+  expect is_close(Eyes(matches).ghost_of(red), at_hue(200.0, 50.0).tint())
 }
