@@ -13,12 +13,24 @@ claim before notebook.add(made) {
   any Session.finished_match returned finished { finished == made }
 }
 
-claim before Session.finished_match(_, ghost) { any Swatch.chosen returned chosen { chosen == ghost } }
+claim before Session.finished_match(_, ghost) {
+  any Swatch.chosen returned chosen { chosen == ghost }
+}
 
 // Undo puts back only a match that it took out, and they're all forgotten only after a yes.
 claim before notebook.restore(_, matched) { notebook.remove(matched) returned true }
 claim before notebook.clear() { dialog.confirm returned true }
-claim never uses Storage.set except [notebook.add, notebook.remove, notebook.restore, notebook.clear]
+
+claim never uses Storage.set except [
+  notebook.add,
+  notebook.remove,
+  notebook.restore,
+  notebook.clear,
+]
+
+// No handler gets round the session's rules by starting another, or by making time pass.
+claim never uses Session.new except [sitting.open_session]
+claim never uses Session.advance except [sitting.keep_time]
 
 view Page() {
   <div class="dark">

@@ -10,10 +10,7 @@ import ./trials { Patch }
 pub var scene = Scene {}
 pub var look = Look.painted
 
-var session = Session(
-  if notebook.matches.is_empty() { :welcome } else { :studio(Scene {}, :painted) },
-  notebook.matches,
-)
+var session = open_session()
 
 var swatch = Swatch()
 
@@ -36,6 +33,12 @@ pub live has_bloomed = @screen is :blooming(_) and @age_ms >= @bloom_ms
 live needs_frames = not @session.is_listening()
   or @session.needs_repaint(notebook.matches)
   or @screen is not (:welcome | :studio(_, _) | :paused(_))
+
+// This is for when the page loads. A second session would escape the first one's half second.
+fn open_session() -> Session {
+  first: Screen = if notebook.matches.is_empty() { :welcome } else { :studio(Scene {}, :painted) }
+  Session(first, notebook.matches)
+}
 
 task keep_time {
   run while @needs_frames

@@ -76,3 +76,14 @@ test "another tab's change leaves a stare alone, and shows once the studio is ba
   reach(tab, "Painted for your eyes")
   expect sky_color(tab) != paint
 }
+
+test "hurrying between the dark screens and the gray stage changes them at most twice a second" {
+  set_time_limit(120s)
+  tab = open_page(matches: skewed_matches(6))
+  (there, back) = each(("Watch it bloom", "Stop"), ("Colors That Are Not There", "My landscapes"))
+  expect_steady(
+    tab,
+    _ => tab.click(if tab.is_visible("Watch it bloom") { there } else { back }),
+    () => helpers.heading(tab),
+  )
+}
