@@ -1,4 +1,4 @@
-import test_tabs { BoundingBox, css, wait }
+import test_tabs { BoundingBox, becomes_true, css, wait }
 import ./color { Tint, hex }
 import ./helpers {
   heading, mark_fade, open_first_ghost, open_page, patch_color, reach, saved_matches, swatch_color,
@@ -145,6 +145,29 @@ test "a double press marks the fade, but doesn't keep the match as well" {
   tab.press("space")
   tab.press("space")
   expect saved_matches(tab).map(it => it.ghost) == [hex(0xaeaeae)]
+}
+
+test "a match that's kept during a glide has the color that the swatch was heading for" {
+  tab = open_first_ghost()
+  mark_fade(tab)
+  tab.set_frame_rate(60)
+  wait(500ms)
+  tab.point_at(css(".field"), 100.0, 100.0)
+  tab.pointer_down()
+  tab.point_at(css(".field"), 400.0, 100.0)
+  aim = Tint { a: 120, b: 0 }.on_field()
+  expect swatch_color(tab) != aim
+  tab.press("space")
+  expect saved_matches(tab).map(it => it.ghost) == [aim]
+}
+
+test "the second half of a double press can't land on Redo, and throw the match away" {
+  tab = open_first_ghost()
+  tab.click("It has faded")
+  expect becomes_true(400ms, () => tab.is_visible("Redo"))
+  tab.click("Redo")
+  wait(1s)
+  expect tab.is_visible("I saw no color")
 }
 
 test "a Space that's held down marks the fade, and does no more" {

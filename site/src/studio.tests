@@ -96,6 +96,19 @@ test "a viewing is a rest, the painted picture, and then the gray one" {
   expect tab.is_visible(role(:img, "Evening coast, predicted"))
 }
 
+test "the gray picture is left in peace for 4 to 15 seconds, even if Space is pressed" {
+  set_time_limit(120s)
+  (fade_ms, peace) = each((1000, 4s), (60_000, 15s))
+  tab = open_page(matches: skewed_matches(2).map(it => Match { ..it, fade_ms }))
+  tab.click("Watch it bloom")
+  reach(tab, "Keep looking at the dot")
+  tab.press("space")
+  wait(peace - 1200ms)
+  expect heading(tab) == "Keep looking at the dot"
+  wait(1s)
+  expect heading(tab) == "There's no color in this picture"
+}
+
 test "holding an arrow key on the tabs changes the picture at most twice a second" {
   set_time_limit(120s)
   tab = open_page(matches: skewed_matches(6))
@@ -123,4 +136,16 @@ test "Rearrange draws the same place anew" {
   wait(1s)
   expect row.map(x => helpers.color_in(tab, css(".easel canvas:last-child"), x, 0.3)) != before
   expect tab.name_of(css(".easel")) == "Mountain lake, painted"
+}
+
+test "the landscape that's stared at is the arrangement that was chosen" {
+  set_time_limit(120s)
+  tab = open_page(matches: skewed_matches(6))
+  row = List.filled_by(12, i => F64(i + 1) / 13.0)
+  tab.click("Rearrange")
+  wait(1s)
+  chosen = row.map(x => helpers.color_in(tab, css(".easel canvas:last-child"), x, 0.3))
+  tab.click("Watch it bloom")
+  reach(tab, "Keep your eyes on the dot")
+  expect row.map(x => helpers.color_in(tab, css(".field canvas"), x, 0.3)) == chosen
 }
