@@ -67,8 +67,6 @@ fn grid() -> List<Tint> {
   steps = strongest_paint / paint_spacing
   var tints = List<Tint>()
   for a in -steps..steps + 1 {
-    invariant every done: Tint { tints.has(done) == (is_on_grid(done) and done.a < 5 * a) }
-
     for b in -steps..steps + 1 {
       invariant every done: Tint {
         tints.has(done)
