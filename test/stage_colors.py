@@ -17,6 +17,13 @@ async function frame() {
 }
 """
 
+SETTINGS = {
+    "dark mode": {"scheme": "dark"},
+    "dark high contrast": {"scheme": "dark", "forced": "active"},
+    "light high contrast": {"forced": "active"},
+    "automatic darkening": {"scheme": "dark", "auto_dark": True},
+}
+
 
 class Files(http.server.SimpleHTTPRequestHandler):
     def log_message(self, *_):
@@ -67,25 +74,49 @@ class Tab:
             features=[{"name": name, "value": value} for name, value in features.items()],
         )
 
-    def corner_color(self):
-        clip = {"x": 0, "y": 0, "width": 1, "height": 1, "scale": 1}
-        png = base64.b64decode(self.call("Page.captureScreenshot", clip=clip)["data"])
-        pixels, at = b"", 8
-        while at < len(png):
-            size = int.from_bytes(png[at : at + 4], "big")
-            if png[at + 4 : at + 8] == b"IDAT":
-                pixels += png[at + 8 : at + 8 + size]
-            at += size + 12
-        return "#" + zlib.decompress(pixels)[1:4].hex()
+    def picture(self):
+        self.run("document.getAnimations().forEach(it => it.finish())")
+        return base64.b64decode(self.call("Page.captureScreenshot")["data"])
+
+
+def corner_color(png):
+    pixels, at = b"", 8
+    while at < len(png):
+        size = int.from_bytes(png[at : at + 4], "big")
+        if png[at + 4 : at + 8] == b"IDAT":
+            pixels += png[at + 8 : at + 8 + size]
+        at += size + 12
+    return "#" + zlib.decompress(pixels)[1:4].hex()
+
+
+def compare(tab, title):
+    """The whole window has to look the same, pixel for pixel, whatever the settings are."""
+    tab.reach(title)
+    usual = tab.picture()
+    for name, settings in SETTINGS.items():
+        tab.set_colors(**settings)
+        seen = tab.picture()
+        if corner_color(seen) != "#aeaeae":
+            yield f'With {name}, "{title}" is on {corner_color(seen)} and not gray.'
+        elif seen != usual:
+            yield f'With {name}, "{title}" looks different.'
+    tab.set_colors()
 
 
 def find_faults(tab):
     tab.reach("Colors That Are")
     tab.click("Find my ghost colors")
+    for title in ["Rest your eyes", "Keep your eyes", "Match the ghost"]:
+        yield from compare(tab, title)
+    tab.click("It has faded")
+    yield from compare(tab, "It lasted")
+    tab.click("I saw no color")
     tab.reach("Rest your eyes")
-    tab.set_colors(scheme="dark", forced="active")
-    if tab.corner_color() != "#aeaeae":
-        yield f"In high contrast, a rest is {tab.corner_color()} and not gray."
+    tab.click("Stop")
+    tab.reach("Painted for")
+    tab.click("Watch it bloom")
+    for title in ["Rest your eyes", "Keep your eyes", "Keep looking", "There's no color"]:
+        yield from compare(tab, title)
 
 
 def main():
@@ -102,6 +133,7 @@ def main():
         # start its sandbox.
         command = ["sh", "-c", 'exec "$@" 3<&0 4>&1 </dev/null >/dev/null 2>&1', "sh", chromium]
         command += ["--headless", "--remote-debugging-pipe", f"--user-data-dir={profile}"]
+        command += ["--window-size=1280,900"]
         command += ["--no-sandbox"] if os.geteuid() == 0 else []
         with subprocess.Popen(command, stdin=subprocess.PIPE, stdout=subprocess.PIPE) as browser:
             tab = Tab(browser)
