@@ -7,6 +7,10 @@
   color: #222;
   outline: none;
   user-select: none;
+
+  /* A match is only good against this gray, so no theme of the browser's may recolor it. */
+  color-scheme: only light;
+  forced-color-adjust: none;
 }
 
 header {
