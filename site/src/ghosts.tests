@@ -126,3 +126,10 @@ test "the tables' color samples are too small and far apart to make a flash" {
     }
   }
 }
+
+test "pressing quickly reorders or shortens the list at most twice a second" {
+  set_time_limit(120s)
+  tab = open_page(matches: skewed_matches(12))
+  tab.focus(each("It lasted", "Remove match 1"))
+  helpers.expect_steady(tab, _ => tab.press("enter"), () => tab.texts(rows))
+}
