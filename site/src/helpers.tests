@@ -77,14 +77,19 @@ pub fn sky_color(tab: BrowserTab) -> Rgb {
     else panic("there's no picture")
 }
 
-// Pokes the page twelve times, 100 ms apart. What `look` sees has to follow, but to last for half a
-// second each time.
-pub fn expect_steady<T: Equal + Copy + Owned>(tab: BrowserTab, poke: fn(Int), look: fn() -> T) {
+// Pokes the page every 100 ms. What `look` sees has to follow, but to last for half a second each
+// time.
+pub fn expect_steady<T: Equal + Copy + Owned>(
+  tab: BrowserTab,
+  poke: fn(Int),
+  look: fn() -> T,
+  pokes: Int = 12,
+) {
   tab.set_frame_rate(20)
   wait(1s)
   var seen = look(), changed_at = List<Moment>()
-  for step in 0..18 {
-    if step < 12 { poke(step) }
+  for step in 0..pokes + 6 {
+    if step < pokes { poke(step) }
 
     // A steady page answers a poke at once, so looking any later would date that change too late.
     now_seen = look()

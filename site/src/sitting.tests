@@ -87,3 +87,39 @@ test "hurrying between the dark screens and the gray stage changes them at most 
     () => helpers.heading(tab),
   )
 }
+
+// How far down the studio each thing is that's bright or colored, and what the samples show.
+fn bright_things(tab: BrowserTab) -> (List<F64>, List<Text>) {
+  top = tab.bounding_box(css("main")).y
+  (
+    tab.bounding_boxes(css("canvas, .blot, .primary")).map(it => it.y - top),
+    tab.texts(css(".sample")),
+  )
+}
+
+// Moves the focus on, past the controls that leave the studio or cover it.
+fn focus_next_control(tab: BrowserTab) {
+  tab.press("tab")
+  name = tab.name_of(css(":focus"))
+  if ["Colors That", "Watch it", "Match ", "Start over"].any(it => name.starts_with(it)) {
+    focus_next_control(tab)
+  }
+}
+
+// This goes by the Tab key, so it takes in any control that's added later.
+test "no control of the studio's moves or recolors anything bright more than twice a second" {
+  set_time_limit(120s)
+  tab = open_page(matches: skewed_matches(12))
+  tab.resize(each(360, 560, 1280), 800)
+  expect_steady(
+    tab,
+    step => {
+      if step % 4 == 0 { focus_next_control(tab) }
+      tab.press(if tab.count(css(":is([role=tab], select):focus")) > 0 { "right" } else { "enter" })
+    },
+    () => bright_things(tab),
+    pokes: 44,
+  )
+
+  expect saved_matches(tab).size < 12
+}
