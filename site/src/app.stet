@@ -36,7 +36,7 @@ view Page() {
   <div class="dark">
     match sitting.screen {
       :welcome => <Welcome/>
-      :studio(shown, look) => <Studio shown={shown} look={look}/>
+      :studio(shown, look, order) => <Studio shown={shown} look={look} order={order}/>
       else => <Stage/>
     }
   </div>

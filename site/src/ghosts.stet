@@ -8,7 +8,7 @@ import ./canvas { Canvas }
 import ./chip { Chip }
 import ./eyes { Match }
 import ./notebook
-import ./session
+import ./session { Order }
 import ./sitting
 import ./trials
 import ./wheel
@@ -24,7 +24,7 @@ const columns = [
   data_table.actions_column("Remove"),
 ]
 
-pub view Ghosts() {
+pub view Ghosts(order: Order) {
   <section class="ledger" aria-labelledby="ghosts">
     <div class="stack">
       <h2 id="ghosts">"Your ghosts"</h2>
@@ -39,8 +39,8 @@ pub view Ghosts() {
       />
     </div>
     <div class="stack">
-      <Matches/>
-      if not notebook.matches.is_empty() {
+      <Matches matches={sitting.painted_for} order={order}/>
+      if not sitting.painted_for.is_empty() {
         <div class="row">
           <button class="ghost end" on.click={forget_all()}>"Start over with new eyes"</button>
         </div>
@@ -51,13 +51,20 @@ pub view Ghosts() {
   </section>
 }
 
-view Matches() {
-  live rows = List.filled_by(notebook.matches.size, i => row_for(i + 1, notebook.matches[i]))
-  live table = data_table.table(@rows, row => "{row.number}", columns, is_paged: false)
+view Matches(matches: List<Match>, order: Order) {
+  live rows = List.filled_by(matches.size, i => row_for(i + 1, matches[i]))
+  live table = data_table.table(
+    @rows,
+    row => "{row.number}",
+    columns,
+    query: data_table.Query { sort: order },
+    is_paged: false,
+    on.query: sitting.sort_matches(value.sort),
+  )
 
   <data_table.Table table={@table} label="Your matches" empty="Your matches will be listed here.">
     view cell(row, field) {
-      matched = notebook.matches.get(row.number - 1) else return
+      matched = matches.get(row.number - 1) else return
       match field {
         "name" => "{row.name}"
         "stared_at" => <Chip shown={matched.stared_at}/>
@@ -66,7 +73,7 @@ view Matches() {
         else => <button
           class="ghost icon"
           aria-label="Remove match {row.number}"
-          on.click={if event.click_count <= 1 { remove(row.number - 1, matched) }}
+          on.click={if event.click_count <= 1 { remove(matched) }}
         >
           <Icon name={icons.x}/>
         </button>
@@ -80,9 +87,11 @@ fn row_for(number: Int, matched: Match) -> Row {
   Row { number, name: patch?.name else "Another color", fade_ms: matched.fade_ms }
 }
 
-action remove(position: Int, matched: Match) {
+action remove(matched: Match) {
   overlap if running
 
+  // The list can be half a second behind the notebook, so its row may not be the match's place.
+  position = notebook.matches.find(matched) else return
   if not notebook.remove(matched) { return }
   if await toasts.show_with_button("Match removed", "Undo") { notebook.restore(position, matched) }
 }

@@ -45,8 +45,11 @@ test "a double click removes just one match, and Undo puts it back in its place"
 
 test "the right match is removed when the table has been sorted" {
   tab = open_page(matches: skewed_matches(3))
-  tab.click("It lasted")
-  tab.click("It lasted")
+  for _ in 0..2 {
+    tab.click("It lasted")
+    wait(1s)
+  }
+
   expect tab.texts(rows)[0].starts_with("Blue")
   tab.click(in_row("Blue", css("button")))
   expect saved_matches(tab) == skewed_matches(2)
@@ -84,13 +87,15 @@ test "two tabs that both remove a match keep each other's changes" {
   other.click("Remove match 1")
   tab.click("Undo")
   expect saved_matches(other) == skewed_matches(4)[1..]
-  expect other.texts(rows) == tab.texts(rows)
+  wait(1s)
+  expect other.texts(rows) == tab.texts(rows) and tab.count(rows) == 3
 }
 
 test "removing a match that another tab has already removed offers no Undo to store it twice" {
   tab = open_page(matches: skewed_matches(4))
   helpers.save_matches(tab, skewed_matches(3), is_heard: false)
   tab.click("Remove match 4")
+  wait(1s)
   expect not tab.is_visible("Undo") and tab.count(rows) == 3
   expect saved_matches(tab) == skewed_matches(3)
 }
@@ -108,8 +113,7 @@ test "pressing Enter again and again doesn't make the question flash" {
   expect 1 <= openings <= 3 and saved_matches(tab).size == 6
 }
 
-// The list answers each press at once, so its samples can change places quickly, and those below it
-// can move. WCAG counts that as a flash only if it fills a quarter of some 341 by 256 pixels.
+// WCAG counts a change as a flash only if it fills a quarter of some 341 by 256 pixels.
 test "the tables' color samples are too small and far apart to make a flash" {
   set_time_limit(120s)
   tab = open_page(matches: skewed_matches(12))
@@ -132,4 +136,19 @@ test "pressing quickly reorders or shortens the list at most twice a second" {
   tab = open_page(matches: skewed_matches(12))
   tab.focus(each("It lasted", "Remove match 1"))
   helpers.expect_steady(tab, _ => tab.press("enter"), () => tab.texts(rows))
+}
+
+test "a second press on a row that's about to go removes nothing unseen" {
+  tab = open_page(matches: skewed_matches(6))
+  tab.press_in("Remove match 1", "enter")
+  tab.press("enter")
+  tab.press_in("Remove match 3", "enter")
+  expect saved_matches(tab) == [1, 3, 4, 5].map(i => skewed_matches(6)[i])
+  for _ in 0..2 {
+    tab.press("f8")
+    tab.press("enter")
+    wait(1s)
+  }
+
+  expect saved_matches(tab) == skewed_matches(6)
 }

@@ -40,7 +40,7 @@ fn words_for(screen: Screen) -> (Text, Text) {
     :blooming(_) if sitting.has_bloomed =>
       ("There's no color in this picture", "Any that you saw was your own.")
     :blooming(_) => ("Keep looking at the dot", "")
-    :welcome | :studio(_, _) => ("", "")
+    :welcome | :studio(_, _, _) => ("", "")
   }
 }
 

@@ -13,9 +13,12 @@ const landscape_stare_ms = 20_000
 // What's stared at.
 pub type Subject = patch(Patch) | landscape(Scene)
 
+// The order of the studio's list of matches, as a data table writes it.
+pub type Order = Text
+
 pub type Screen =
   | welcome
-  | studio(Scene, Look)
+  | studio(Scene, Look, Order)
   | paused(Subject)
   | resting(Subject)
   | staring(Subject)
@@ -78,13 +81,13 @@ spec fn may_follow(was: Screen, age_ms: Int, next: Screen) -> Bool {
 
 // The other screens are steps of a trial or a viewing, and come only in their turn.
 pub fn Screen.is_free_to_enter(self) -> Bool {
-  self is :welcome | :studio(_, _) | :paused(_) | :resting(_)
+  self is :welcome | :studio(_, _, _) | :paused(_) | :resting(_)
 }
 
 // What the screen is a step of, unless it's off the stage.
 pub fn Screen.subject(self) -> Subject? {
   match self {
-    :welcome | :studio(_, _) => none
+    :welcome | :studio(_, _, _) => none
     :paused(subject) | :resting(subject) | :staring(subject) => subject
     :matching(patch) | :reviewing(patch, _) => :patch(patch)
     :blooming(scene) => :landscape(scene)
@@ -135,7 +138,7 @@ pub fn Session.advance(edit self, ms: u8, saved: [Match]) {
       :resting(subject) if old @age_ms >= 8000 => put_up(:staring(subject), saved)
       :staring(:patch(patch)) if old @age_ms >= 15_000 => put_up(:matching(patch), saved)
       :staring(:landscape(scene)) if old @age_ms >= 20_000 => put_up(:blooming(scene), saved)
-      :welcome | :studio(_, _) if old @age_ms >= 500 and old @painted_for != saved =>
+      :welcome | :studio(_, _, _) if old @age_ms >= 500 and old @painted_for != saved =>
         put_up(old @screen, saved)
       else => waited
     }

@@ -2,13 +2,15 @@
 import ./eyes
 import ./notebook
 import ./scene { Look, Scene }
-import ./session { Screen, Session, Subject }
+import ./session { Order, Screen, Session, Subject }
 import ./swatch { Swatch }
 import ./trials { Patch }
 
 // The studio's controls show these at once, and its picture follows when the session allows.
 pub var scene = Scene {}
 pub var look = Look.painted
+
+var order: Order = ""
 
 var session = open_session()
 
@@ -17,7 +19,7 @@ var swatch = Swatch()
 pub live screen = @session.screen
 pub live age_ms = @session.age_ms
 
-// Every picture is painted for these, and not for the notebook's, which can change fast enough to
+// Every picture and list shows these, and not the notebook's, which can change fast enough to
 // flash.
 pub live painted_for = @session.painted_for
 
@@ -32,11 +34,16 @@ pub live has_bloomed = @screen is :blooming(_) and @age_ms >= @bloom_ms
 // On other screens there's nothing to time, and the page takes no frames.
 live needs_frames = not @session.is_listening()
   or @session.needs_repaint(notebook.matches)
-  or @screen is not (:welcome | :studio(_, _) | :paused(_))
+  or @screen is not (:welcome | :studio(_, _, _) | :paused(_))
 
 // This is for when the page loads. A second session would escape the first one's half second.
 fn open_session() -> Session {
-  first: Screen = if notebook.matches.is_empty() { :welcome } else { :studio(Scene {}, :painted) }
+  first: Screen = if notebook.matches.is_empty() {
+    :welcome
+  } else {
+    :studio(Scene {}, :painted, "")
+  }
+
   Session(first, notebook.matches)
 }
 
@@ -71,7 +78,12 @@ pub fn show_welcome() { @session.go(:welcome) }
 pub fn show_studio(chosen: Scene, chosen_look: Look) {
   @scene = chosen
   @look = chosen_look
-  @session.go(:studio(chosen, chosen_look))
+  @session.go(:studio(chosen, chosen_look, @order))
+}
+
+pub fn sort_matches(chosen: Order) {
+  @order = chosen
+  show_studio(@scene, @look)
 }
 
 pub fn rearrange() {

@@ -28,8 +28,11 @@ fn studio_colors(tab: BrowserTab) -> (Rgb, Rgb?, List<Text>) {
 test "removing matches quickly repaints the studio at most twice a second" {
   set_time_limit(120s)
   tab = open_page(matches: skewed_matches(12))
-  tab.focus("Remove match 1")
-  expect_steady(tab, _ => tab.press("enter"), () => studio_colors(tab))
+  expect_steady(
+    tab,
+    step => tab.press_in("Remove match {12 - step}", "enter"),
+    () => studio_colors(tab),
+  )
   expect saved_matches(tab).is_empty()
 
   // It ends up just as it would be for someone who had no matches.

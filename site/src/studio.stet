@@ -10,10 +10,11 @@ import ./landscape { Landscape }
 import ./notebook
 import ./recipes { Recipes }
 import ./scene { Look, Place, Scene }
+import ./session { Order }
 import ./sitting
 import ./trials { round_size }
 
-pub view Studio(shown: Scene, look: Look) {
+pub view Studio(shown: Scene, look: Look, order: Order) {
   live landscape = Landscape(shown, Eyes(sitting.painted_for))
   live drawing = @landscape.drawing(look)
 
@@ -38,12 +39,12 @@ pub view Studio(shown: Scene, look: Look) {
           >
             view label(choice) { {choice.title} }
           </tabs.Tabs>
-          <p class="muted">{sitting.look.caption}</p>
+          <p class="muted">{look.caption}</p>
         </div>
       </div>
       <Controls on.save={keepsake.save(@drawing, "{shown.place.name}-{look.name}")}/>
     </div>
-    <Ghosts/>
+    <Ghosts order={order}/>
     <Recipes recipes={@landscape.recipes}/>
   </main>
 }
