@@ -152,3 +152,13 @@ test "a second press on a row that's about to go removes nothing unseen" {
 
   expect saved_matches(tab) == skewed_matches(6)
 }
+
+test "an Undo can't bring a match back after another tab has started over" {
+  tab = open_page(matches: skewed_matches(6))
+  tab.click("Remove match 1")
+  other = open_tab("/")
+  other.click("Start over with new eyes")
+  other.click("Forget them")
+  tab.click("Undo")
+  expect saved_matches(tab).is_empty()
+}
