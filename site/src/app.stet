@@ -18,7 +18,10 @@ claim before Session.finished_match(_, ghost) {
 }
 
 // Undo puts back only a match that it took out, and they're all forgotten only after a yes.
-claim before notebook.restore(_, matched) { notebook.remove(matched) returned true }
+claim before notebook.restore(removal) {
+  any notebook.remove returned removed { removed == removal }
+}
+
 claim before notebook.clear() { dialog.confirm returned true }
 
 claim never uses Storage.set except [

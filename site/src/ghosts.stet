@@ -90,10 +90,8 @@ fn row_for(number: Int, matched: Match) -> Row {
 action remove(matched: Match) {
   overlap if running
 
-  // The list can be half a second behind the notebook, so its row may not be the match's place.
-  position = notebook.matches.find(matched) else return
-  if not notebook.remove(matched) { return }
-  if await toasts.show_with_button("Match removed", "Undo") { notebook.restore(position, matched) }
+  removal = notebook.remove(matched) else return
+  if await toasts.show_with_button("Match removed", "Undo") { _ = notebook.restore(removal) }
 }
 
 action forget_all() {

@@ -1,0 +1,97 @@
+// The rules of the saved matches. Any tab may make these changes, in any order.
+import json { Json }
+import ./eyes { Match }
+
+pub type Notebook { pub readonly matches: List<Match> = [] }
+pub Notebook is Json
+
+// What's needed to undo a removal.
+pub type Removal { matched: Match, position: Size }
+
+pub fn Notebook.new() -> Notebook { Notebook {} }
+
+pub fn Notebook.add(edit self, made: Match) {
+  claim @matches == old @matches + [made]
+
+  @matches.push(made)
+}
+
+// Gives none if the match had already gone, which a tab may not have heard.
+pub fn Notebook.remove(edit self, unwanted: Match) -> Removal? {
+  claim match result {
+    some(removal) =>
+      removal.matched == unwanted and is_with(old @matches, @matches, unwanted, removal.position)
+    none => not (old @matches).has(unwanted) and @matches == old @matches
+  }
+
+  position = try @matches.find(unwanted)
+  Removal { matched: @matches.remove(position), position }
+}
+
+// Returns whether the match was put back.
+pub fn Notebook.restore(edit self, removal: Removal) -> Bool {
+  claim if result {
+    is_with(@matches, old @matches, removal.matched, min(removal.position, old @matches.size))
+  } else {
+    @matches == old @matches
+  }
+
+  @matches.insert(min(removal.position, @matches.size), removal.matched)
+  true
+}
+
+pub fn Notebook.clear(edit self) {
+  claim @matches.is_empty()
+
+  @matches.clear()
+}
+
+spec fn is_with(longer: [Match], shorter: [Match], extra: Match, position: Int) -> Bool {
+  0 <= position <= shorter.size and longer == shorter[..position] + [extra] + shorter[position..]
+}
+
+// The claims' account of all that tabs can do to a notebook while an Undo is on offer.
+pub type Change = add(Match) | remove(Match) | restore(Removal) | clear
+
+spec fn changed(before: Notebook, change: Change) -> Notebook {
+  var notes = copy before
+  match change {
+    :add(made) => notes.add(made)
+    :remove(unwanted) => _ = notes.remove(unwanted)
+    :restore(removal) => _ = notes.restore(removal)
+    :clear => notes.clear()
+  }
+
+  notes
+}
+
+spec fn after(before: Notebook, changes: [Change]) -> Notebook {
+  if changes.is_empty() { before } else { after(changed(before, changes[0]), changes[1..]) }
+}
+
+spec fn removal_of(before: Notebook, unwanted: Match) -> Removal? {
+  var notes = copy before
+  notes.remove(unwanted)
+}
+
+// An Undo that comes straight after its removal leaves the matches as they were.
+pub proof fn undo_puts_it_back(before: Notebook, unwanted: Match) {
+  claim if removal_of(before, unwanted) is some(removal) {
+    changed(changed(before, :remove(unwanted)), :restore(removal)).matches == before.matches
+  }
+}
+
+// Once the matches have been forgotten, no Undo from before adds to the next person's.
+pub proof fn forgetting_is_final(
+  before: Notebook,
+  unwanted: Match,
+  earlier: [Change],
+  later: [Change],
+) {
+  removed = changed(before, :remove(unwanted))
+  forgotten = changed(after(removed, earlier), :clear)
+  now = after(forgotten, later)
+  claim if removal_of(before, unwanted) is some(removal) {
+    changed(now, :restore(removal)).matches == now.matches
+  }
+}
