@@ -2,11 +2,15 @@
 import json { Json }
 import ./eyes { Match }
 
-pub type Notebook { pub readonly matches: List<Match> = [] }
+// `clearings` counts the times that the matches have been forgotten. It's saved with them, so that
+// every tab can tell when an Undo is from before.
+pub type Notebook { pub readonly matches: List<Match> = [], clearings: Int = 0 }
+  claim every method { @clearings >= old @clearings }
+
 pub Notebook is Json
 
 // What's needed to undo a removal.
-pub type Removal { matched: Match, position: Size }
+pub type Removal { matched: Match, position: Size, clearings: Int }
 
 pub fn Notebook.new() -> Notebook { Notebook {} }
 
@@ -25,17 +29,19 @@ pub fn Notebook.remove(edit self, unwanted: Match) -> Removal? {
   }
 
   position = try @matches.find(unwanted)
-  Removal { matched: @matches.remove(position), position }
+  Removal { matched: @matches.remove(position), position, clearings: @clearings }
 }
 
 // Returns whether the match was put back.
 pub fn Notebook.restore(edit self, removal: Removal) -> Bool {
+  claim result == (removal.clearings == @clearings)
   claim if result {
     is_with(@matches, old @matches, removal.matched, min(removal.position, old @matches.size))
   } else {
     @matches == old @matches
   }
 
+  if removal.clearings != @clearings { return false }
   @matches.insert(min(removal.position, @matches.size), removal.matched)
   true
 }
@@ -44,6 +50,7 @@ pub fn Notebook.clear(edit self) {
   claim @matches.is_empty()
 
   @matches.clear()
+  @clearings += 1
 }
 
 spec fn is_with(longer: [Match], shorter: [Match], extra: Match, position: Int) -> Bool {
@@ -53,7 +60,9 @@ spec fn is_with(longer: [Match], shorter: [Match], extra: Match, position: Int) 
 // The claims' account of all that tabs can do to a notebook while an Undo is on offer.
 pub type Change = add(Match) | remove(Match) | restore(Removal) | clear
 
-spec fn changed(before: Notebook, change: Change) -> Notebook {
+fn changed(before: Notebook, change: Change) -> Notebook {
+  claim result.clearings == before.clearings + (if change is :clear { 1 } else { 0 })
+
   var notes = copy before
   match change {
     :add(made) => notes.add(made)
@@ -65,8 +74,12 @@ spec fn changed(before: Notebook, change: Change) -> Notebook {
   notes
 }
 
-spec fn after(before: Notebook, changes: [Change]) -> Notebook {
-  if changes.is_empty() { before } else { after(changed(before, changes[0]), changes[1..]) }
+fn after(before: Notebook, changes: [Change]) -> Notebook {
+  claim result.clearings >= before.clearings
+
+  var notes = copy before
+  for change in changes { notes = changed(notes, change) }
+  notes
 }
 
 spec fn removal_of(before: Notebook, unwanted: Match) -> Removal? {

@@ -91,7 +91,10 @@ action remove(matched: Match) {
   overlap if running
 
   removal = notebook.remove(matched) else return
-  if await toasts.show_with_button("Match removed", "Undo") { _ = notebook.restore(removal) }
+  is_undone = await toasts.show_with_button("Match removed", "Undo")
+  if is_undone and not notebook.restore(removal) {
+    toasts.show("That match was forgotten with the rest, in another tab.")
+  }
 }
 
 action forget_all() {

@@ -161,4 +161,19 @@ test "an Undo can't bring a match back after another tab has started over" {
   other.click("Forget them")
   tab.click("Undo")
   expect saved_matches(tab).is_empty()
+  expect tab.is_visible("That match was forgotten with the rest, in another tab.")
+}
+
+test "the next person's Undo works after starting over" {
+  tab = open_page()
+  tab.store(
+    :local,
+    "notebook",
+    `{"matches":[{"stared_at":{"red":1,"green":2,"blue":3},"ghost":{"red":4,"green":5,"blue":6},"fade_ms":7}],"clearings":2}`,
+  )
+  tab.reload()
+  tab.click("Remove match 1")
+  tab.click("Undo")
+  expect saved_matches(tab)
+    == [Match { stared_at: hex(0x010203), ghost: hex(0x040506), fade_ms: 7 }]
 }
