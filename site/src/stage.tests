@@ -245,3 +245,41 @@ test "the swatch glides to a color that's far off, and doesn't jump" {
   wait(400ms)
   expect swatch_color(tab) == Tint { a: 120, b: 0 }.on_field()
 }
+
+test "a stray touch doesn't end the drag that's going on" {
+  tab = open_first_ghost()
+  tab.finger_down(css(".field"), 100.0, 100.0)
+  tab.finger_down(css(".field"), 10.0, 300.0, finger: 2)
+  tab.finger_up(finger: 2)
+  tab.finger_move(css(".field"), 200.0, 100.0)
+  wait(1s)
+  expect swatch_color(tab) == Tint { a: 60, b: 0 }.on_field()
+}
+
+test "a stray touch doesn't end a drag on the pad either" {
+  tab = open_first_ghost()
+  tab.finger_down(css(".pad"), 76.0, 76.0)
+  tab.finger_down(css(".pad"), 76.0, 120.0, finger: 2)
+  tab.finger_up(finger: 2)
+  tab.finger_move(css(".pad"), 114.0, 76.0)
+  wait(1s)
+  expect swatch_color(tab) == Tint { a: 60, b: 0 }.on_field()
+}
+
+test "a pointer that's resting on the field doesn't undo the arrow keys" {
+  tab = open_first_ghost()
+  tab.point_at(css(".field"), 100.0, 100.0)
+  tab.pointer_down()
+  for _ in 0..5 { tab.press("left") }
+  tab.point_at(css(".field"), 105.0, 100.0)
+  wait(1s)
+  expect swatch_color(tab) == Tint { a: -37, b: 0 }.on_field()
+}
+
+test "a right click on the pad leaves the swatch as it was" {
+  tab = open_first_ghost()
+  tab.point_at(css(".pad"), 20.0, 76.0)
+  tab.right_click(css(".pad"))
+  wait(1s)
+  expect swatch_color(tab) == color.neutral
+}
