@@ -1,3 +1,4 @@
+import random
 import test_tabs { BoundingBox, becomes_true, css, wait }
 import ./color { Tint, hex }
 import ./helpers {
@@ -282,4 +283,45 @@ test "a right click on the pad leaves the swatch as it was" {
   tab.right_click(css(".pad"))
   wait(1s)
   expect swatch_color(tab) == color.neutral
+}
+
+// This keeps its own sum of the moves. Five pixels are three steps of tint, and a key is eight.
+test "in any mix of fingers, keys and right clicks, the swatch is the sum of the moves" {
+  set_time_limit(120s)
+  var chance = random.new(each(1, 2, 3))
+  tab = open_first_ghost()
+  field = css(".field")
+  var a = 0, b = 0, fingers = Map<Int, (F64, F64)>()
+  for _ in 0..30 {
+    // Each move heads for gray and beyond, so the swatch's limit never comes into it.
+    (right, up) = (if a > 0 { -1 } else { 1 }, if b > 0 { -1 } else { 1 })
+    finger = 1 + chance.below(3)
+    match (chance.below(6), fingers.get(finger)) {
+      (0, _) => {
+        tab.press(if right > 0 { "right" } else { "left" })
+        tab.press(if up > 0 { "up" } else { "down" })
+        (a, b) = (a + 8 * right, b + 8 * up)
+      }
+      (1, _) if fingers.is_empty() =>
+        tab.right_click(css(if chance.below(2) == 0 { ".pad" } else { ".field" }))
+      (_, none) => {
+        fingers[finger] = (300.0 * F64(finger), 250.0)
+        tab.finger_down(field, 300.0 * F64(finger), 250.0, finger: finger)
+      }
+      (2, _) => {
+        tab.finger_up(finger: finger)
+        _ = fingers.swap_remove(finger)
+      }
+      (_, some((x, y))) => {
+        (across, upward) = (right * (5 + chance.below(10)), up * chance.below(10))
+        to = (x + 5.0 * F64(across), y - 5.0 * F64(upward))
+        tab.finger_move(field, to.0, to.1, finger: finger)
+        fingers[finger] = to
+        (a, b) = (a + 3 * across, b + 3 * upward)
+      }
+    }
+
+    wait(400ms)
+    expect swatch_color(tab) == Tint { a, b }.on_field()
+  }
 }
