@@ -11,7 +11,7 @@ const hue_count = 48
 const ring_count = 10
 
 pub view Pad() {
-  var is_held = false
+  var held = Set<Int>()
   live disc = disc_drawing()
 
   fn pick(event: PointerEvent) {
@@ -22,12 +22,13 @@ pub view Pad() {
   <div
     class="pad"
     on.pointerdown={
-      @is_held = true
+      if event.button != 0 { return }
+      _ = @held.add(event.id)
       pick(event)
     }
-    on.pointermove={if @is_held { pick(event) }}
-    on.pointerup={@is_held = false}
-    on.pointercancel={@is_held = false}
+    on.pointermove={if @held.has(event.id) { pick(event) }}
+    on.pointerup={_ = @held.swap_remove(event.id)}
+    on.pointercancel={_ = @held.swap_remove(event.id)}
   >
     <Canvas drawing={@disc} aria-label="Swatch colors"/>
     <div

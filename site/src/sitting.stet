@@ -100,7 +100,9 @@ pub fn aim_swatch(a: F64, b: F64) {
   if @is_adjusting { @swatch.aim_at(a, b) }
 }
 
-pub fn nudge_swatch(a: Int, b: Int) { aim_swatch(F64(@swatch.aim.a + a), F64(@swatch.aim.b + b)) }
+pub fn nudge_swatch(a: F64, b: F64) {
+  if @is_adjusting { @swatch.nudge(a, b) }
+}
 
 // Takes the stage's next step.
 pub fn proceed() {

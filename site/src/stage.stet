@@ -1,15 +1,16 @@
 // The gray screen on which all the staring is done. Its dot stays in one place throughout.
 import ./canvas { Canvas }
-import ./color { Tint }
+import ./color
 import ./guidance { Guidance }
 import ./notebook
+import ./paths { Point }
 import ./session { Screen }
 import ./sitting
 import ./stage_art
 import ./trials
 
 // How far the swatch's tint moves for an arrow key, and for a drag of one pixel.
-const key_step = 8
+const key_step = 8.0
 const drag_step = 0.6
 
 pub view Stage() {
@@ -33,10 +34,10 @@ pub view Stage() {
 fn press(event: KeyEvent) {
   if event.ctrl or event.alt or event.meta { return }
   match event.key {
-    "ArrowLeft" => sitting.nudge_swatch(-key_step, 0)
-    "ArrowRight" => sitting.nudge_swatch(key_step, 0)
-    "ArrowUp" => sitting.nudge_swatch(0, key_step)
-    "ArrowDown" => sitting.nudge_swatch(0, -key_step)
+    "ArrowLeft" => sitting.nudge_swatch(-key_step, 0.0)
+    "ArrowRight" => sitting.nudge_swatch(key_step, 0.0)
+    "ArrowUp" => sitting.nudge_swatch(0.0, key_step)
+    "ArrowDown" => sitting.nudge_swatch(0.0, -key_step)
     "Escape" => sitting.leave()
 
     // A button that has the focus takes Space for itself.
@@ -52,46 +53,25 @@ fn progress() -> Text {
   "Ghost {trials.made_this_round(notebook.matches) + 1} of {trials.round_size}"
 }
 
-// Where a drag began, and what the swatch was then.
-data Grip { pointer: Int, x: F64, y: F64, aim: Tint }
-
-// The field works like a trackpad, so the swatch can be adjusted without a glance at the pad.
+// The field works like a trackpad, so the swatch can be adjusted without a glance at the pad. Each
+// move only adds to the swatch, so it can't undo what a key or another finger has done.
 view Field() {
-  var grip: Grip? = none
+  var held = Map<Int, Point>()
   live drawing = stage_art.draw(sitting.screen, sitting.swatch_color, sitting.painted_for)
 
-  // A pointer that has been held still since the last trial starts from the new swatch.
-  task renew_grip {
-    restart on sitting.is_adjusting
-
-    if edit @grip is some(held) { held.aim = sitting.swatch_aim }
-  }
-
   fn drag(event: PointerEvent) {
-    held = @grip else return
-    if event.id != held.pointer { return }
-    sitting.aim_swatch(
-      F64(held.aim.a) + (event.x - held.x) * drag_step,
-      F64(held.aim.b) - (event.y - held.y) * drag_step,
-    )
-  }
-
-  // A drag that's begun during the stare, to be ready, counts from where the pointer is at its end.
-  fn move(event: PointerEvent) {
-    if sitting.is_adjusting { drag(event) } else if @grip is not none { take_hold(event) }
-  }
-
-  fn take_hold(event: PointerEvent) {
-    @grip = Grip { pointer: event.id, x: event.x, y: event.y, aim: sitting.swatch_aim }
+    (x, y) = @held.get(event.id) else return
+    sitting.nudge_swatch((event.x - x) * drag_step, (y - event.y) * drag_step)
+    @held[event.id] = (event.x, event.y)
   }
 
   <div
     class="field"
     class.adjusting={sitting.is_adjusting}
-    on.pointerdown={if event.button == 0 { take_hold(event) }}
-    on.pointermove={move(event)}
-    on.pointerup={@grip = none}
-    on.pointercancel={@grip = none}
+    on.pointerdown={if event.button == 0 { @held[event.id] = (event.x, event.y) }}
+    on.pointermove={drag(event)}
+    on.pointerup={_ = @held.swap_remove(event.id)}
+    on.pointercancel={_ = @held.swap_remove(event.id)}
   >
     <Canvas drawing={@drawing} aria-label={description_of(sitting.screen)}/>
     <Dot/>

@@ -325,3 +325,17 @@ test "in any mix of fingers, keys and right clicks, the swatch is the sum of the
     expect swatch_color(tab) == Tint { a, b }.on_field()
   }
 }
+
+test "a slow drag that goes on past the swatch's limit keeps its hue" {
+  set_time_limit(120s)
+  tab = open_first_ghost()
+  tab.point_at(css(".field"), 100.0, 400.0)
+  tab.pointer_down()
+  tab.point_at(css(".field"), 340.0, 330.0)
+  for i in 1..=100 {
+    tab.point_at(css(".field"), 340.0 + 1.5 * F64(i), 330.0 - 0.4375 * F64(i))
+  }
+
+  wait(1s)
+  expect swatch_color(tab) == Tint { a: 115, b: 34 }.on_field()
+}

@@ -11,8 +11,13 @@ const ms_per_step = 3
 // but not outside this. It's checked whenever the swatch is aimed.
 type Pale = Tint where it.a.abs() <= 120 and it.b.abs() <= 120 and it.a.abs() + it.b.abs() <= 170
 
-// What's shown glides after the aim, so that shaking the pointer can't make it flicker.
-pub type Swatch { pub readonly aim: Pale = color.no_tint, pub readonly shown: Tint = color.no_tint }
+// What's shown glides after the aim, so that shaking the pointer can't make it flicker. `exact` is
+// the aim before it's rounded, so that small nudges add up.
+pub type Swatch {
+  pub readonly aim: Pale = color.no_tint,
+  pub readonly shown: Tint = color.no_tint,
+  exact: (F64, F64) = (0.0, 0.0),
+}
   claim @shown.a.abs() <= 120 and @shown.b.abs() <= 120 and @shown.a.abs() + @shown.b.abs() <= 170
   claim every method except [glide] { @shown == old @shown }
 
@@ -25,8 +30,11 @@ pub fn Swatch.aim_at(edit self, a: F64, b: F64) {
   // A pad that has no width gives no number.
   if not (a.is_finite() and b.is_finite()) { return }
   scale = strongest / max(a.hypot(b), strongest)
-  @aim = Tint.rounded(a * scale, b * scale)
+  @exact = (a * scale, b * scale)
+  @aim = Tint.rounded(@exact.0, @exact.1)
 }
+
+pub fn Swatch.nudge(edit self, a: F64, b: F64) { @aim_at(@exact.0 + a, @exact.1 + b) }
 
 pub fn Swatch.glide(edit self, ms: u8) {
   claim @aim == old @aim
