@@ -96,3 +96,12 @@ test "random use doesn't break the page" {
   set_time_limit(120s)
   open_page(matches: helpers.skewed_matches(each(0, 5))).run_random_steps(40)
 }
+
+test "on a phone, Just show me shows the landscape" {
+  tab = open_page()
+  tab.resize(360, 640)
+  tab.scroll_by(css("h1"), 0.0, 350.0)
+  tab.click("Just show me")
+  reach(tab, "Painted for typical eyes")
+  expect_inside(tab, css(".easel"), 360, 640)
+}
