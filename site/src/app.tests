@@ -1,4 +1,4 @@
-import test_tabs { BrowserTab, css, wait }
+import test_tabs { BrowserTab, css, role, wait }
 import ./color
 import ./helpers { heading, mark_fade, open_page, patch_color, reach, saved_matches, swatch_color }
 
@@ -104,4 +104,27 @@ test "on a phone, Just show me shows the landscape" {
   tab.click("Just show me")
   reach(tab, "Painted for typical eyes")
   expect_inside(tab, css(".easel"), 360, 640)
+}
+
+test "every way from one screen to another arrives at its top" {
+  set_time_limit(120s)
+  (width, height) = each((360, 640), (740, 340))
+  tab = open_page(matches: helpers.skewed_matches(6))
+  tab.resize(width, height)
+  home = "Colors That Are Not There"
+  for (button, title) in [
+    (home, home),
+    ("My landscapes", "Painted for your eyes"),
+    ("Watch it bloom", "Rest your eyes"),
+    ("Stop", "Painted for your eyes"),
+    (home, home),
+    ("Match more ghosts", "Rest your eyes"),
+    ("Stop", "Painted for your eyes"),
+  ] {
+    tab.focus(role(:button, button))
+    tab.scroll_by(css("h1"), 0.0, 300.0)
+    tab.press("enter")
+    reach(tab, title)
+    expect tab.bounding_box(css("main")).y == 0.0
+  }
 }
