@@ -36,6 +36,15 @@ claim never uses Session.new except [sitting.open_session]
 claim never uses Session.advance except [sitting.keep_time]
 
 view Page() {
+  live is_welcome = sitting.screen is :welcome
+
+  // The first screen and the studio share an address, so each would keep the other's scrolling.
+  task start_at_top {
+    restart on @is_welcome
+
+    Window.scroll("html", 0, 0)
+  }
+
   <div class="dark">
     match sitting.screen {
       :welcome => <Welcome/>
