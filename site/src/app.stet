@@ -35,6 +35,9 @@ claim never uses Storage.set except [
 claim never uses Session.new except [sitting.open_session]
 claim never uses Session.advance except [sitting.keep_time]
 
+// Nor does one hurry the swatch's glide.
+claim never uses Swatch.glide except [sitting.keep_time]
+
 view Page() {
   live is_welcome = sitting.screen is :welcome
 

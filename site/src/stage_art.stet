@@ -1,10 +1,11 @@
 // What the stage's canvas shows on each screen.
 import ./color { Rgb }
 import ./drawing { Drawing }
-import ./eyes { Eyes, Match }
+import ./eyes { Eyes, FadeMs, Match }
 import ./landscape { Landscape }
 import ./session { Screen }
 import ./trial_art
+import ./trials { Patch }
 
 pub fn draw(screen: Screen, swatch: Rgb, matches: [Match]) -> Drawing {
   claim match screen {
@@ -28,4 +29,11 @@ pub fn draw(screen: Screen, swatch: Rgb, matches: [Match]) -> Drawing {
     :blooming(shown) => Landscape(shown, Eyes(matches)).drawing(:gray)
     else => trial_art.blank()
   }
+}
+
+// The outline in which a ghost is matched lies exactly where its color was.
+pub proof fn outlines_the_stare(patch: Patch, fade_ms: FadeMs, swatch: Rgb, matches: [Match]) {
+  stared_at = draw(:staring(:patch(patch)), swatch, matches).marks[0].path
+  claim draw(:matching(patch), swatch, matches).marks[0].path == stared_at
+  claim draw(:reviewing(patch, fade_ms), swatch, matches).marks[0].path == stared_at
 }
