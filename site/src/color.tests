@@ -34,3 +34,7 @@ test "a tint that would be clipped isn't displayable" {
   expect Tint { a: -150, b: 120 }.is_displayable()
   expect not Tint { a: -150, b: -120 }.is_displayable()
 }
+
+test "a color whose lightness falls between two grays still gets one of them" {
+  expect [hex(0xcecece), hex(0xcfcfcf)].has(hex(0x64ecb4).gray())
+}
