@@ -40,7 +40,11 @@ pub fn Rgb.tint(self) -> Tint {
 }
 
 // The gray that's as light as this color.
-pub fn Rgb.gray(self) -> Rgb { no_tint.over(@lightness()) }
+pub fn Rgb.gray(self) -> Rgb {
+  claim result.red == result.green and result.green == result.blue
+
+  no_tint.over(@lightness())
+}
 
 pub fn Tint.rounded(a: F64, b: F64) -> Tint {
   Tint { a: a.round().to_int_clamped(-1000, 1000), b: b.round().to_int_clamped(-1000, 1000) }

@@ -78,6 +78,13 @@ pub proof fn is_painted_with_the_best(chosen: Scene, viewer: Eyes) {
   }
 }
 
+// No piece of the gray picture is filled with any color.
+pub proof fn is_all_gray(landscape: Landscape) {
+  claim every mark in landscape.drawing(:gray).marks {
+    mark.fill is some(fill) and fill.red == fill.green and fill.green == fill.blue
+  }
+}
+
 fn fill_for(recipe: Recipe, look: Look) -> Rgb {
   match look {
     :painted => recipe.paint
