@@ -43,7 +43,9 @@ pub fn Rgb.tint(self) -> Tint {
 pub fn Rgb.gray(self) -> Rgb {
   claim result.red == result.green and result.green == result.blue
 
-  no_tint.over(@lightness())
+  // The channels can round different ways, so one of them stands for all three.
+  level = no_tint.over(@lightness()).green
+  Rgb { red: level, green: level, blue: level }
 }
 
 pub fn Tint.rounded(a: F64, b: F64) -> Tint {
