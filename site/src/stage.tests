@@ -339,3 +339,14 @@ test "a slow drag that goes on past the swatch's limit keeps its hue" {
   wait(1s)
   expect swatch_color(tab) == Tint { a: 115, b: 34 }.on_field()
 }
+
+test "going to another tab after the mark leaves the swatch as it was" {
+  tab = open_first_ghost()
+  for _ in 0..5 { tab.press("left") }
+  mark_fade(tab)
+  tab.hide()
+  wait(5s)
+  tab.show()
+  tab.click("Keep this match")
+  expect saved_matches(tab).map(it => it.ghost) == [color.Rgb { red: 147, green: 183, blue: 175 }]
+}
