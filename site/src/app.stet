@@ -1,20 +1,15 @@
 import widgets/dialog
 import ./notebook
+import ./pad
 import ./session { Session }
 import ./sitting
 import ./stage { Stage }
 import ./studio { Studio }
-import ./swatch { Swatch }
 import ./welcome { Welcome }
 
-// Whichever handler does it, a match is stored only as a finished trial gave it, with the swatch's
-// color as its ghost.
+// Whichever handler does it, a match is stored only as a finished trial gave it.
 claim before notebook.add(made) {
   any Session.finished_match returned finished { finished == made }
-}
-
-claim before Session.finished_match(_, ghost) {
-  any Swatch.chosen returned chosen { chosen == ghost }
 }
 
 // Undo puts back only a match that it took out, and they're all forgotten only after a yes.
@@ -35,8 +30,9 @@ claim never uses Storage.set except [
 claim never uses Session.new except [sitting.open_session]
 claim never uses Session.advance except [sitting.keep_time]
 
-// Nor does one hurry the swatch's glide.
-claim never uses Swatch.glide except [sitting.keep_time]
+// The swatch is aimed only by a key, a drag on the field or a press on the pad.
+claim never uses Session.nudge_swatch except [stage.press, stage.drag_swatch]
+claim never uses Session.aim_swatch except [pad.pick]
 
 view Page() {
   live is_welcome = sitting.screen is :welcome

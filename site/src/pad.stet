@@ -14,11 +14,6 @@ pub view Pad() {
   var held = Set<Int>()
   live disc = disc_drawing()
 
-  fn pick(event: PointerEvent) {
-    scale = 2.0 * strongest / event.width
-    sitting.aim_swatch(event.x * scale - strongest, strongest - event.y * scale)
-  }
-
   <div
     class="pad"
     on.pointerdown={
@@ -37,6 +32,11 @@ pub view Pad() {
       style.top="{50.0 - 50.0 * F64(sitting.swatch_aim.b) / strongest}%"
     ></div>
   </div>
+}
+
+fn pick(event: PointerEvent) {
+  scale = 2.0 * strongest / event.width
+  sitting.aim_swatch(event.x * scale - strongest, strongest - event.y * scale)
 }
 
 // Wedges are laid from the rim inward, so each ring covers the middle of the one before.

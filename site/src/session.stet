@@ -1,8 +1,8 @@
 // Decides what's on the screen, and when it may change. The page draws a session's screen, painted
-// for that session's matches, and has no other way to change it.
-import ./color { Rgb }
+// for that session's matches and with its swatch, and has no other way to change it.
 import ./eyes { FadeMs, Match }
 import ./scene { Look, Scene }
+import ./swatch { Swatch }
 import ./trials { Patch }
 
 pub const steady_ms = 500
@@ -34,6 +34,7 @@ pub type Session {
   pub readonly painted_for: List<Match> = [],
   pub readonly age_ms: FadeMs = 0,
   pub readonly queued: Screen? = none,
+  pub readonly swatch: Swatch = Swatch(),
 }
   claim if @queued is some(next) { may_follow(@screen, @age_ms, next) }
   claim if @queued is some(next) { not is_earned(next) or next is :reviewing(_, _) }
@@ -51,7 +52,15 @@ pub type Session {
     if @screen != old @screen { may_follow(old @screen, old @age_ms, @screen) }
   }
   // Only the passing of time ages or replaces a screen, so no press can shorten a rest.
-  claim every method except [advance] { self == Session { ..old self, queued: @queued } }
+  claim every method except [advance] {
+    @screen == old @screen and @painted_for == old @painted_for and @age_ms == old @age_ms
+  }
+  // Only the viewer's own moves aim the swatch, until a rest puts it back to gray.
+  claim every method except [aim_swatch, nudge_swatch] {
+    @screen is :resting(_) or @swatch.aim == old @swatch.aim
+  }
+  // No press hurries its glide.
+  claim every method except [advance] { @swatch.shown == old @swatch.shown }
   // Whatever is pressed, a step that has been called off never leads on to the next one.
   claim every method {
     if is_called_off(old self) {
@@ -94,6 +103,8 @@ pub fn Screen.subject(self) -> Subject? {
   }
 }
 
+pub fn Screen.has_swatch(self) -> Bool { self is :matching(_) | :reviewing(_, _) }
+
 // How long a screen lasts, if it ends by itself.
 pub fn Screen.duration_ms(self) -> Int? {
   match self {
@@ -127,14 +138,14 @@ pub fn Session.advance(edit self, ms: u8, saved: [Match]) {
   claim @age_ms <= old @age_ms + ms
 
   // Nobody is kept waiting once the screen has been steady.
-  claim if old @age_ms >= 500 and old @queued is some(next) { self == put_up(next, saved) }
+  claim if old @age_ms >= 500 and old @queued is some(next) { step_of(self) == put_up(next, saved) }
 
   // A step that's left alone ends on time, and a steady picture catches up with the saved matches.
   // Until then a screen ages, and a request waits its turn.
-  spec waited = Session { ..old self, age_ms: min(old @age_ms + ms, 60_000) }
-  claim if old @age_ms < 500 { self == waited }
+  spec waited = Step { ..step_of(old self), age_ms: min(old @age_ms + ms, 60_000) }
+  claim if old @age_ms < 500 { step_of(self) == waited }
   claim if old @queued is none {
-    self == match old @screen {
+    step_of(self) == match old @screen {
       :resting(subject) if old @age_ms >= 8000 => put_up(:staring(subject), saved)
       :staring(:patch(patch)) if old @age_ms >= 15_000 => put_up(:matching(patch), saved)
       :staring(:landscape(scene)) if old @age_ms >= 20_000 => put_up(:blooming(scene), saved)
@@ -145,13 +156,29 @@ pub fn Session.advance(edit self, ms: u8, saved: [Match]) {
   }
 
   if @due(saved) is some(next) {
-    self = Session { screen: next, painted_for: saved }
+    self = Session { screen: next, painted_for: saved, swatch: @swatch }
   } else {
     @age_ms = min(@age_ms + ms, eyes.longest_fade_ms)
   }
+
+  if @screen is :resting(_) { @swatch = Swatch() } else { @swatch.glide(ms) }
 }
 
-spec fn put_up(screen: Screen, saved: [Match]) -> Session { Session { screen, painted_for: saved } }
+// The part of a session that says what's shown, and when.
+spec data Step { screen: Screen, painted_for: [Match], age_ms: Int, queued: Screen? }
+
+spec fn step_of(session: Session) -> Step {
+  Step {
+    screen: session.screen,
+    painted_for: session.painted_for,
+    age_ms: session.age_ms,
+    queued: session.queued,
+  }
+}
+
+spec fn put_up(screen: Screen, saved: [Match]) -> Step {
+  Step { screen, painted_for: saved, age_ms: 0, queued: none }
+}
 
 // Whether the screen should be put up again, for matches that have changed. A step of a trial or a
 // viewing is left as it is.
@@ -178,6 +205,14 @@ pub fn Session.go(edit self, next: Screen) {
 // Whether a press counts as an answer to this screen. One that comes sooner is the second half of a
 // double press, and was meant for the screen before.
 pub fn Session.is_listening(self) -> Bool { @queued is none and @age_ms >= steady_ms }
+
+pub fn Session.aim_swatch(edit self, a: F64, b: F64) {
+  if @screen.has_swatch() { @swatch.aim_at(a, b) }
+}
+
+pub fn Session.nudge_swatch(edit self, a: F64, b: F64) {
+  if @screen.has_swatch() { @swatch.nudge(a, b) }
+}
 
 pub fn Session.mark_fade(edit self) {
   claim @queued == match (old @queued, @screen) {
@@ -209,14 +244,14 @@ pub fn Session.interrupt(edit self) {
 }
 
 // The match to store. There's none once another screen has been asked for, so it's stored once.
-pub fn Session.finished_match(self, ghost: Rgb) -> Match? {
+pub fn Session.finished_match(self) -> Match? {
   claim match @screen {
     :reviewing(patch, fade_ms) if @queued is none and @age_ms >= 500 => result
-      == Match { stared_at: patch.color, ghost, fade_ms }
+      == Match { stared_at: patch.color, ghost: @swatch.aim.on_field(), fade_ms }
     else => result is none
   }
 
   :reviewing(patch, fade_ms) = @screen else return none
   if not @is_listening() { return none }
-  Match { stared_at: patch.color, ghost, fade_ms }
+  Match { stared_at: patch.color, ghost: @swatch.chosen(), fade_ms }
 }

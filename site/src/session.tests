@@ -1,6 +1,7 @@
+import ./color { Rgb }
+
 const coral = trials.patches[0]
 const green = trials.patches[1]
-const teal_ghost = color.hex(0x90b8b4)
 
 // Frames come every 100 ms here, and a change of screen takes one of its own.
 fn run(edit session: Session, ms: Int) {
@@ -21,10 +22,11 @@ test "a trial is a rest, a stare, and then a match" {
   expect session.screen == :staring(:patch(coral))
   run(edit session, 4300)
   expect session.screen == :matching(coral)
+  session.nudge_swatch(-40.0, 0.0)
   session.mark_fade()
   run(edit session, 600)
-  expect session.finished_match(teal_ghost)
-    == Match { stared_at: coral.color, ghost: teal_ghost, fade_ms: 4200 }
+  expect session.finished_match()
+    == Match { stared_at: coral.color, ghost: color.hex(0x93b7af), fade_ms: 4200 }
 }
 
 test "a landscape is stared at for 20 seconds, and then stays gray" {
@@ -101,6 +103,6 @@ test "whatever is pressed, screens are steady and a match is of the last color s
       (shown, shown_ms) = (session.screen, 0)
     }
 
-    if session.finished_match(teal_ghost) is some(made) { expect made.stared_at == last_color }
+    if session.finished_match() is some(made) { expect made.stared_at == last_color }
   }
 }

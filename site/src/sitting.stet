@@ -3,7 +3,6 @@ import ./eyes
 import ./notebook
 import ./scene { Look, Scene }
 import ./session { Order, Screen, Session, Subject }
-import ./swatch { Swatch }
 import ./trials { Patch }
 
 // The studio's controls show these at once, and its picture follows when the session allows.
@@ -14,8 +13,6 @@ var order: Order = ""
 
 var session = open_session()
 
-var swatch = Swatch()
-
 pub live screen = @session.screen
 pub live age_ms = @session.age_ms
 
@@ -23,9 +20,9 @@ pub live age_ms = @session.age_ms
 // flash.
 pub live painted_for = @session.painted_for
 
-pub live is_adjusting = @screen is :matching(_) | :reviewing(_, _)
-pub live swatch_aim = @swatch.aim
-pub live swatch_color = @swatch.shown.on_field()
+pub live is_adjusting = @screen.has_swatch()
+pub live swatch_aim = @session.swatch.aim
+pub live swatch_color = @session.swatch.shown.on_field()
 
 // The gray landscape is left in peace for as long as this person's ghosts usually last.
 pub live bloom_ms = eyes.usual_fade_ms(notebook.matches).clamp(4000, 15_000)
@@ -58,7 +55,6 @@ task keep_time {
     ms = u8((now - last_frame).clamp(0, 255))
     last_frame = now
     @session.advance(ms, notebook.matches)
-    if @screen is :resting(_) { @swatch = Swatch() } else { @swatch.glide(ms) }
   }
 }
 
@@ -96,13 +92,9 @@ pub fn leave() {
   if has_nothing_to_show { show_welcome() } else { show_studio(@scene, :painted) }
 }
 
-pub fn aim_swatch(a: F64, b: F64) {
-  if @is_adjusting { @swatch.aim_at(a, b) }
-}
+pub fn aim_swatch(a: F64, b: F64) { @session.aim_swatch(a, b) }
 
-pub fn nudge_swatch(a: F64, b: F64) {
-  if @is_adjusting { @swatch.nudge(a, b) }
-}
+pub fn nudge_swatch(a: F64, b: F64) { @session.nudge_swatch(a, b) }
 
 // Takes the stage's next step.
 pub fn proceed() {
@@ -116,7 +108,7 @@ pub fn proceed() {
 }
 
 fn keep_match() {
-  made = @session.finished_match(@swatch.chosen()) else return
+  made = @session.finished_match() else return
   notebook.add(made)
   if trials.made_this_round(notebook.matches) == 0 { leave() } else { begin_next_trial() }
 }

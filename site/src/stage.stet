@@ -60,8 +60,7 @@ view Field() {
   live drawing = stage_art.draw(sitting.screen, sitting.swatch_color, sitting.painted_for)
 
   fn drag(event: PointerEvent) {
-    (x, y) = @held.get(event.id) else return
-    sitting.nudge_swatch((event.x - x) * drag_step, (y - event.y) * drag_step)
+    drag_swatch(@held.get(event.id) else return, event)
     @held[event.id] = (event.x, event.y)
   }
 
@@ -76,6 +75,10 @@ view Field() {
     <Canvas drawing={@drawing} aria-label={description_of(sitting.screen)}/>
     <Dot/>
   </div>
+}
+
+fn drag_swatch(from: Point, to: PointerEvent) {
+  sitting.nudge_swatch((to.x - from.0) * drag_step, (from.1 - to.y) * drag_step)
 }
 
 fn description_of(screen: Screen) -> Text {
