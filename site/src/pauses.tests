@@ -42,3 +42,76 @@ test "turning the phone in the rest, or after the mark, spoils nothing" {
   tab.click("Keep this match")
   expect saved_matches(tab).size == 1
 }
+
+// Starts a trial or a viewing in a window whose picture is 400 pixels wide, and goes to one step.
+fn open_at(button: Str, step: Str) -> BrowserTab {
+  tab = open_page()
+  tab.resize(400, 800)
+  tab.click("Just show me")
+  reach(tab, "Painted for typical eyes")
+  tab.click(button)
+  if step == marked {
+    reach(tab, "Match the ghost")
+    mark_fade(tab)
+  }
+
+  reach(tab, step)
+  tab
+}
+
+const marked = "It lasted 0.6 s"
+
+test "a step that's fitted to the eyes pauses just when its picture has changed by over 5%" {
+  set_time_limit(120s)
+  (button, step, is_fitted) = each(
+    ("Find my ghost colors", "Keep your eyes on the dot", true),
+    ("Find my ghost colors", "Match the ghost", true),
+    ("Watch it bloom", "Keep your eyes on the dot", true),
+    ("Find my ghost colors", "Rest your eyes", false),
+    ("Find my ghost colors", marked, false),
+    ("Watch it bloom", "Rest your eyes", false),
+    ("Watch it bloom", "Keep looking at the dot", false),
+  )
+
+  // Only the last width of each run is over 5% from one that came before.
+  widths: List<Int> = each([420, 400, 421], [380, 379], [416, 390])
+  tab = open_at(button, step)
+  for i, width in widths {
+    tab.resize(width, 800 + 50 * i)
+    wait(800ms)
+    expect tab.bounding_box(css(".field canvas")).width == F64(width)
+    if is_fitted and i == widths.size - 1 {
+      expect_paused(tab, resized)
+    } else {
+      expect heading(tab) == step
+    }
+  }
+}
+
+test "small changes of size add up from a stare to its ghost, but not into the next try" {
+  tab = open_at("Find my ghost colors", "Keep your eyes on the dot")
+  tab.resize(412, 800)
+  reach(tab, "Match the ghost")
+  tab.resize(424, 800)
+  wait(1s)
+  expect_paused(tab, resized)
+  tab.click("Start again")
+  reach(tab, "Match the ghost")
+}
+
+test "zooming counts as it changes the picture on the screen" {
+  tab = open_at("Find my ghost colors", "Keep your eyes on the dot")
+  tab.resize(320, 640, pixel_ratio: 1.25)
+  wait(1s)
+  expect heading(tab) == "Keep your eyes on the dot"
+
+  // In a large window, the picture keeps its width in the page's own pixels.
+  tab.press("escape")
+  tab.resize(2000, 1500)
+  reach(tab, "Colors That Are Not There")
+  tab.click("Find my ghost colors")
+  reach(tab, "Keep your eyes on the dot")
+  tab.resize(1600, 1200, pixel_ratio: 1.25)
+  wait(1s)
+  expect_paused(tab, resized)
+}
