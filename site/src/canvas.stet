@@ -2,19 +2,24 @@
 import browser
 import ./drawing { Drawing }
 
-// Its width is set by CSS, and it has as many pixels as that calls for.
-pub view Canvas(drawing: Drawing, ...canvas) {
+// Its width is set by CSS, and it has as many pixels as that calls for. `on.measure` hears how
+// many of the screen's pixels that is, across.
+pub view Canvas(drawing: Drawing, on.measure: Size, ...canvas) {
   var surface: HTMLCanvasElement? = none
   var pixels_wide = 0
 
   fn measure(element: HTMLCanvasElement) {
     @pixels_wide = (F64(element.client_width) * window.device_pixel_ratio).to_int_clamped()
+    on.measure(@pixels_wide)
   }
 
   fn attach(element: HTMLCanvasElement) {
     @surface = element
     measure(element)
     ResizeObserver(_ => measure(element)).observe(element)
+
+    // Zooming can change its size on the screen, and leave its size in CSS as it was.
+    window.on_resize(_ => measure(element))
   }
 
   task repaint {

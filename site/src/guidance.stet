@@ -3,7 +3,7 @@ import ./color
 import ./eyes
 import ./notebook
 import ./pad { Pad }
-import ./session { Screen }
+import ./session { Reason, Screen }
 import ./sitting
 
 pub view Guidance() {
@@ -36,12 +36,17 @@ fn words_for(screen: Screen) -> (Text, Text) {
     :matching(_) => ("Match the ghost", "Eyes on the dot. Drag over the shapes, or use arrow keys.")
     :reviewing(_, fade_ms) =>
       ("It lasted {eyes.in_seconds(fade_ms)}", "You can still adjust the swatch from memory.")
-    :paused(_) => ("Paused", "You were away, so this one will start again from its rest.")
+    :paused(_, reason) => ("Paused", "{cause(reason)}, so this one will start again from its rest.")
     :blooming(_) if sitting.has_bloomed =>
       ("There's no color in this picture", "Any that you saw was your own.")
     :blooming(_) => ("Keep looking at the dot", "")
     :welcome | :studio(_, _, _) => ("", "")
   }
+}
+
+table cause(reason: Reason) -> Str {
+  :away => "You were away"
+  :resized => "The picture changed size"
 }
 
 view Buttons() {
@@ -53,7 +58,7 @@ view Buttons() {
       </MainButton>
       <button on.click={sitting.redo(patch)}>"Redo"</button>
     }
-    :paused(_) => <MainButton>"Start again"</MainButton>
+    :paused(_, _) => <MainButton>"Start again"</MainButton>
     :blooming(seen) if sitting.has_bloomed => {
       <MainButton>"See the prediction"</MainButton>
       <button on.click={sitting.begin(:landscape(seen))}>"Watch again"</button>

@@ -115,3 +115,15 @@ test "zooming counts as it changes the picture on the screen" {
   wait(1s)
   expect_paused(tab, resized)
 }
+
+test "resizing in the first moment of a stare doesn't make its shape flash" {
+  tab = open_on_phone("Find my ghost colors")
+  reach(tab, "Rest your eyes")
+  wait(6s)
+  helpers.expect_steady(
+    tab,
+    step => tab.resize(390 + 100 * (step % 2), 800),
+    () => helpers.patch_color(tab),
+  )
+  expect_paused(tab, resized)
+}

@@ -16,15 +16,21 @@ pub type Subject = patch(Patch) | landscape(Scene)
 // The order of the studio's list of matches, as a data table writes it.
 pub type Order = Text
 
+// Why a step was spoiled.
+pub type Reason = away | resized
+
 pub type Screen =
   | welcome
   | studio(Scene, Look, Order)
-  | paused(Subject)
+  | paused(Subject, Reason)
   | resting(Subject)
   | staring(Subject)
   | matching(Patch)
   | reviewing(Patch, FadeMs)
   | blooming(Scene)
+
+// The width of the stage's picture, and the least and most that it has been since a stare began.
+data Widths { now: Size = 0, least: Size = 0, most: Size = 0 }
 
 // `painted_for` is the saved matches as they were when the screen was put up, and `age_ms` is how
 // long ago that was, up to a minute. `queued` is a screen that has been asked for, which comes as
@@ -35,6 +41,7 @@ pub type Session {
   pub readonly age_ms: FadeMs = 0,
   pub readonly queued: Screen? = none,
   pub readonly swatch: Swatch = Swatch(),
+  widths: Widths = Widths {},
 }
   claim if @queued is some(next) { may_follow(@screen, @age_ms, next) }
   claim if @queued is some(next) { not is_earned(next) or next is :reviewing(_, _) }
@@ -61,6 +68,16 @@ pub type Session {
   }
   // No press hurries its glide.
   claim every method except [advance] { @swatch.shown == old @swatch.shown }
+  // A stare and its ghost go on only while all their picture's widths are within 5% of the widest.
+  claim @widths.least <= @widths.now <= @widths.most
+  claim if @screen is :staring(_) | :matching(_) and @queued is none {
+    @widths.least * 100 >= @widths.most * 95
+  }
+  claim every method {
+    if old @screen is :staring(_) | :matching(_) {
+      @widths.least <= old @widths.least and @widths.most >= old @widths.most
+    }
+  }
   // Whatever is pressed, a step that has been called off never leads on to the next one.
   claim every method {
     if is_called_off(old self) {
@@ -90,20 +107,30 @@ spec fn may_follow(was: Screen, age_ms: Int, next: Screen) -> Bool {
 
 // The other screens are steps of a trial or a viewing, and come only in their turn.
 pub fn Screen.is_free_to_enter(self) -> Bool {
-  self is :welcome | :studio(_, _, _) | :paused(_) | :resting(_)
+  self is :welcome | :studio(_, _, _) | :paused(_, _) | :resting(_)
 }
 
 // What the screen is a step of, unless it's off the stage.
 pub fn Screen.subject(self) -> Subject? {
   match self {
     :welcome | :studio(_, _, _) => none
-    :paused(subject) | :resting(subject) | :staring(subject) => subject
+    :paused(subject, _) | :resting(subject) | :staring(subject) => subject
     :matching(patch) | :reviewing(patch, _) => :patch(patch)
     :blooming(scene) => :landscape(scene)
   }
 }
 
 pub fn Screen.has_swatch(self) -> Bool { self is :matching(_) | :reviewing(_, _) }
+
+// The pause that follows, if this spoils the screen.
+fn Screen.pause_for(self, reason: Reason) -> Screen? {
+  is_spoiled = match reason {
+    :away => self is :resting(_) | :staring(_) | :matching(_)
+    :resized => self is :staring(_) | :matching(_)
+  }
+
+  if is_spoiled { :paused(try @subject(), reason) } else { none }
+}
 
 // How long a screen lasts, if it ends by itself.
 pub fn Screen.duration_ms(self) -> Int? {
@@ -155,8 +182,12 @@ pub fn Session.advance(edit self, ms: u8, saved: [Match]) {
     }
   }
 
+  if @screen is :resting(_) {
+    @widths = Widths { ..@widths, least: @widths.now, most: @widths.now }
+  }
+
   if @due(saved) is some(next) {
-    self = Session { screen: next, painted_for: saved, swatch: @swatch }
+    self = Session { screen: next, painted_for: saved, swatch: @swatch, widths: @widths }
   } else {
     @age_ms = min(@age_ms + ms, eyes.longest_fade_ms)
   }
@@ -223,24 +254,35 @@ pub fn Session.mark_fade(edit self) {
   if @is_listening() and @screen is :matching(patch) { @queued = :reviewing(patch, @age_ms) }
 }
 
-// A rest, a stare or a ghost is spoiled if the person has been looking at something else.
-pub fn Session.interrupt(edit self) {
-  claim @queued == match (old @queued, @screen) {
-    (none, :resting(subject) | :staring(subject)) => some(Screen.paused(subject))
-    (none, :matching(patch)) => some(Screen.paused(:patch(patch)))
+// Pauses a step that this spoils.
+pub fn Session.interrupt(edit self, reason: Reason) {
+  claim @queued == match (old @queued, @screen, reason) {
+    (none, :resting(subject), :away) | (none, :staring(subject), _) =>
+      some(Screen.paused(subject, reason))
+    (none, :matching(patch), _) => some(Screen.paused(:patch(patch), reason))
     else => old @queued
   }
 
-  // No rest or stare goes on counting, and no ghost can still be marked.
-  claim if @screen is :resting(_) | :staring(_) { is_called_off(self) }
+  // No rest or stare goes on counting while nobody's there, and no ghost can still be marked.
+  claim if reason is :away and @screen is :resting(_) | :staring(_) { is_called_off(self) }
   claim if @screen is :matching(_) { is_called_off(self) or old @queued is some(:reviewing(_, _)) }
 
-  if @queued is not none { return }
-  match @screen {
-    :resting(subject) | :staring(subject) => @queued = :paused(subject)
-    :matching(patch) => @queued = :paused(:patch(patch))
-    else => {}
+  if @queued is none { @queued = @screen.pause_for(reason) }
+}
+
+// Takes the picture's new width. A ghost keeps the size of what was stared at, so it wouldn't fit
+// a picture that has grown or shrunk.
+pub fn Session.resize(edit self, width: Size) {
+  claim @widths.now == width
+  spec is_near = old @widths.most * 95 <= width * 100 <= old @widths.least * 105
+  claim @queued == match (old @queued, @screen) {
+    (none, :staring(subject)) if not is_near => some(Screen.paused(subject, :resized))
+    (none, :matching(patch)) if not is_near => some(Screen.paused(:patch(patch), :resized))
+    else => old @queued
   }
+
+  if width * 100 < @widths.most * 95 or width * 100 > @widths.least * 105 { @interrupt(:resized) }
+  @widths = Widths { now: width, least: min(@widths.least, width), most: max(@widths.most, width) }
 }
 
 // The match to store. There's none once another screen has been asked for, so it's stored once.

@@ -49,30 +49,30 @@ test "an interrupted rest or stare is paused, whatever its subject and however f
   subject = each(Subject.patch(coral), Subject.landscape(Scene {}))
   var session = Session(:resting(subject), [])
   run(edit session, each(0, 4000, 8000, 8100, 15_000, 23_100))
-  session.interrupt()
+  session.interrupt(:away)
   run(edit session, 30_000)
-  expect session.screen == :paused(subject)
+  expect session.screen == :paused(subject, :away)
 }
 
 test "an interrupted match has to be started again" {
   var session = matching_coral()
-  session.interrupt()
+  session.interrupt(:away)
   run(edit session, 30_000)
-  expect session.screen == :paused(:patch(coral))
+  expect session.screen == :paused(:patch(coral), :away)
 }
 
 test "an interruption doesn't lose a fade that has been marked" {
   var session = matching_coral()
   run(edit session, 3000)
   session.mark_fade()
-  session.interrupt()
+  session.interrupt(:away)
   run(edit session, 100)
-  session.interrupt()
+  session.interrupt(:away)
   run(edit session, 1000)
   expect session.screen == :reviewing(coral, 3000)
 }
 
-type Move = wait(u8) | begin_coral | begin_green | leave | mark | interrupt
+type Move = wait(u8) | begin_coral | begin_green | leave | mark | interrupt | resize(u8)
 
 // This keeps a clock of its own, and judges the session only by what it shows.
 test "whatever is pressed, screens are steady and a match is of the last color shown" (
@@ -87,7 +87,8 @@ test "whatever is pressed, screens are steady and a match is of the last color s
       :begin_green => session.go(:resting(:patch(green)))
       :leave => session.go(:welcome)
       :mark => session.mark_fade()
-      :interrupt => session.interrupt()
+      :interrupt => session.interrupt(:away)
+      :resize(width) => session.resize(width)
     }
 
     for _ in 0..(if move is :wait(frames) { Int(frames) } else { 1 }) {

@@ -31,7 +31,7 @@ pub live has_bloomed = @screen is :blooming(_) and @age_ms >= @bloom_ms
 // On other screens there's nothing to time, and the page takes no frames.
 live needs_frames = not @session.is_listening()
   or @session.needs_repaint(notebook.matches)
-  or @screen is not (:welcome | :studio(_, _, _) | :paused(_))
+  or @screen is not (:welcome | :studio(_, _, _) | :paused(_, _))
 
 // This is for when the page loads. A second session would escape the first one's half second.
 fn open_session() -> Session {
@@ -61,7 +61,7 @@ task keep_time {
 task notice_absence {
   loop {
     await Window.wait_for(["visibilitychange"])
-    if not Window.is_visible() { @session.interrupt() }
+    if not Window.is_visible() { @session.interrupt(:away) }
   }
 }
 
@@ -92,6 +92,8 @@ pub fn leave() {
   if has_nothing_to_show { show_welcome() } else { show_studio(@scene, :painted) }
 }
 
+pub fn resize_picture(width: Size) { @session.resize(width) }
+
 pub fn aim_swatch(a: F64, b: F64) { @session.aim_swatch(a, b) }
 
 pub fn nudge_swatch(a: F64, b: F64) { @session.nudge_swatch(a, b) }
@@ -101,7 +103,7 @@ pub fn proceed() {
   match @screen {
     :matching(_) => @session.mark_fade()
     :reviewing(_, _) => keep_match()
-    :paused(subject) => begin(subject)
+    :paused(subject, _) => begin(subject)
     :blooming(seen) if @has_bloomed => show_studio(seen, :predicted)
     else => {}
   }

@@ -72,7 +72,7 @@ view Field() {
     on.pointerup={_ = @held.swap_remove(event.id)}
     on.pointercancel={_ = @held.swap_remove(event.id)}
   >
-    <Canvas drawing={@drawing} aria-label={description_of(sitting.screen)}/>
+    <Canvas drawing={@drawing} aria-label={description_of(sitting.screen)} on.measure={sitting.resize_picture(value)}/>
     <Dot/>
   </div>
 }

@@ -10,7 +10,7 @@ import ./trials { Patch }
 pub fn draw(screen: Screen, swatch: Rgb, matches: [Match]) -> Drawing {
   claim match screen {
     // Nothing is drawn over the gray of a rest.
-    :resting(_) | :paused(_) | :welcome | :studio(_, _, _) => result.marks.is_empty()
+    :resting(_) | :paused(_, _) | :welcome | :studio(_, _, _) => result.marks.is_empty()
     // All that's stared at is the color that its match will be stored with.
     :staring(:patch(patch)) =>
       result.marks is [shape] and shape.fill == patch.color and shape.line is none
