@@ -5,6 +5,7 @@ import ./helpers { heading, mark_fade, open_page, reach, saved_matches }
 with test_tabs
 
 const resized = "The picture changed size, so this one will start again from its rest."
+const stalled = "The device fell behind, so this one will start again from its rest."
 
 fn expect_paused(tab: BrowserTab, why: Str) {
   expect heading(tab) == "Paused" and tab.is_visible(why) and saved_matches(tab).is_empty()
@@ -126,4 +127,20 @@ test "resizing in the first moment of a stare doesn't make its shape flash" {
     () => helpers.patch_color(tab),
   )
   expect_paused(tab, resized)
+}
+
+test "a ghost pauses at one frame a second" {
+  tab = helpers.open_first_ghost()
+  tab.set_frame_rate(1)
+  wait(10s)
+  expect_paused(tab, stalled)
+}
+
+test "at five frames a second, a ghost is timed rightly, and may outlast the minute" {
+  (lasted, least_ms, most_ms) = each((10s, 9000, 11_000), (70s, 60_000, 60_000))
+  tab = helpers.open_first_ghost()
+  wait(lasted - 600ms)
+  mark_fade(tab)
+  tab.click("I saw no color")
+  expect least_ms <= saved_matches(tab)[0].fade_ms <= most_ms
 }
