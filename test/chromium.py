@@ -2,10 +2,12 @@
 import contextlib, functools, http.server, json, os, shutil, signal, subprocess, sys, tempfile
 import threading
 
-# The page gets a frame only when it's given one, so a stare is quick and a picture keeps still.
+# The page gets a frame, and its clock moves, only when the script says so. So a stare is quick, and
+# a picture keeps still.
 FRAMES = """
 let waiting = [], now = 0
 requestAnimationFrame = callback => waiting.push(callback)
+performance.now = () => now
 async function frame() {
   now += 250
   for (const callback of waiting.splice(0)) callback(now)
@@ -45,11 +47,17 @@ class Tab:
         reply = self.call("Runtime.evaluate", expression=code, awaitPromise=True)
         return sys.exit(f"{code}: {reply}") if "exceptionDetails" in reply else reply["result"]
 
+    def heading(self):
+        return self.run("document.querySelector('h1')?.textContent ?? ''")["value"]
+
     def reach(self, title):
         """Waits for a screen to come, and then until it takes answers."""
-        while title not in self.run("document.querySelector('h1')?.textContent ?? ''")["value"]:
+        while title not in self.heading():
             self.run("window.frame?.()")
-        for _ in range(4):
+        self.wait(1)
+
+    def wait(self, seconds):
+        for _ in range(4 * seconds):
             self.run("frame()")
 
     def click(self, label):

@@ -144,3 +144,51 @@ test "at five frames a second, a ghost is timed rightly, and may outlast the min
   tab.click("I saw no color")
   expect least_ms <= saved_matches(tab)[0].fade_ms <= most_ms
 }
+
+// This goes by the test's own clock, and knows nothing of how the page counts frames.
+test "however the frames come, a trial either keeps time to a second or pauses" {
+  set_time_limit(120s)
+  step = each("Keep your eyes on the dot", "Match the ghost")
+  (rate, slow_for, is_too_slow) = each(
+    (1, 1s, false),
+    (1, 3s, true),
+    (2, 1s, false),
+    (3, 3s, false),
+    (3, 7s, true),
+    (4, 10s, false),
+  )
+
+  tab = open_page()
+  tab.click("Find my ghost colors")
+  reach(tab, step)
+  began = Clock.now() - 600ms
+  tab.set_frame_rate(rate)
+  wait(slow_for)
+  tab.set_frame_rate(5)
+  wait(2s)
+  if is_too_slow {
+    expect_paused(tab, stalled)
+  } else if step == "Match the ghost" {
+    lasted = Clock.now() - began
+    mark_fade(tab)
+    tab.click("I saw no color")
+    expect (saved_matches(tab)[0].fade_ms - lasted.ms()).abs() <= 1000
+  } else {
+    reach(tab, "Match the ghost")
+    expect 15s <= Clock.now() - 600ms - began <= 16400ms
+  }
+}
+
+test "a stall spoils no landscape, and no match that has been marked" {
+  set_time_limit(120s)
+  (button, step) = each(
+    ("Watch it bloom", "Keep your eyes on the dot"),
+    ("Watch it bloom", "Keep looking at the dot"),
+    ("Find my ghost colors", marked),
+  )
+
+  tab = open_at(button, step)
+  tab.set_frame_rate(1)
+  wait(22s)
+  expect heading(tab) == step
+}
