@@ -45,8 +45,9 @@ fn words_for(screen: Screen) -> (Text, Text) {
 }
 
 table cause(reason: Reason) -> Str {
-  :away => "You were away"
+  :away    => "You were away"
   :resized => "The picture changed size"
+  :stalled => "The device fell behind"
 }
 
 view Buttons() {

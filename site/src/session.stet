@@ -9,6 +9,7 @@ pub const steady_ms = 500
 pub const rest_ms = 8000
 const patch_stare_ms = 15_000
 const landscape_stare_ms = 20_000
+const most_behind_ms = 1000
 
 // What's stared at.
 pub type Subject = patch(Patch) | landscape(Scene)
@@ -17,7 +18,7 @@ pub type Subject = patch(Patch) | landscape(Scene)
 pub type Order = Text
 
 // Why a step was spoiled.
-pub type Reason = away | resized
+pub type Reason = away | resized | stalled
 
 pub type Screen =
   | welcome
@@ -33,14 +34,16 @@ pub type Screen =
 data Widths { now: Size = 0, least: Size = 0, most: Size = 0 }
 
 // `painted_for` is the saved matches as they were when the screen was put up, and `age_ms` is how
-// long ago that was, up to a minute. `queued` is a screen that has been asked for, which comes as
-// soon as this one has been steady for long enough.
+// long ago that was, up to a minute. That leaves out `behind_ms`, which was lost in stalls.
+// `queued` is a screen that has been asked for, which comes as soon as this one has been steady for
+// long enough.
 pub type Session {
   pub readonly screen: Screen = :welcome,
   pub readonly painted_for: List<Match> = [],
   pub readonly age_ms: FadeMs = 0,
   pub readonly queued: Screen? = none,
   pub readonly swatch: Swatch = Swatch(),
+  behind_ms: Int where it >= 0 = 0,
   widths: Widths = Widths {},
 }
   claim if @queued is some(next) { may_follow(@screen, @age_ms, next) }
@@ -60,7 +63,10 @@ pub type Session {
   }
   // Only the passing of time ages or replaces a screen, so no press can shorten a rest.
   claim every method except [advance] {
-    @screen == old @screen and @painted_for == old @painted_for and @age_ms == old @age_ms
+    @screen == old @screen
+      and @painted_for == old @painted_for
+      and @age_ms == old @age_ms
+      and @behind_ms == old @behind_ms
   }
   // Only the viewer's own moves aim the swatch, until a rest puts it back to gray.
   claim every method except [aim_swatch, nudge_swatch] {
@@ -127,6 +133,7 @@ fn Screen.pause_for(self, reason: Reason) -> Screen? {
   is_spoiled = match reason {
     :away => self is :resting(_) | :staring(_) | :matching(_)
     :resized => self is :staring(_) | :matching(_)
+    :stalled => self is :staring(:patch(_)) | :matching(_)
   }
 
   if is_spoiled { :paused(try @subject(), reason) } else { none }
@@ -160,18 +167,27 @@ pub fn Session.new(first: Screen, saved: [Match]) -> Session {
 
 // Lets a frame's time pass. This is the only place where the screen changes, or takes up the
 // matches that are now saved.
-pub fn Session.advance(edit self, ms: u8, saved: [Match]) {
+pub fn Session.advance(edit self, gap_ms: Size, saved: [Match]) {
   // The age never runs ahead of the time that has really passed.
-  claim @age_ms <= old @age_ms + ms
+  claim @age_ms <= old @age_ms + gap_ms
+
+  // A shape's stare or its ghost is called off once it's over a second behind.
+  spec behind_ms = old @behind_ms + max(0, gap_ms - 255)
+  spec queued = match (old @queued, old @screen) {
+    (none, :staring(:patch(patch)) | :matching(patch)) if behind_ms > 1000 =>
+      some(Screen.paused(:patch(patch), :stalled))
+    else => old @queued
+  }
 
   // Nobody is kept waiting once the screen has been steady.
-  claim if old @age_ms >= 500 and old @queued is some(next) { step_of(self) == put_up(next, saved) }
+  claim if old @age_ms >= 500 and queued is some(next) { step_of(self) == put_up(next, saved) }
 
   // A step that's left alone ends on time, and a steady picture catches up with the saved matches.
   // Until then a screen ages, and a request waits its turn.
-  spec waited = Step { ..step_of(old self), age_ms: min(old @age_ms + ms, 60_000) }
+  spec age_ms = min(old @age_ms + min(gap_ms, 255), 60_000)
+  spec waited = Step { ..step_of(old self), age_ms, behind_ms, queued }
   claim if old @age_ms < 500 { step_of(self) == waited }
-  claim if old @queued is none {
+  claim if queued is none {
     step_of(self) == match old @screen {
       :resting(subject) if old @age_ms >= 8000 => put_up(:staring(subject), saved)
       :staring(:patch(patch)) if old @age_ms >= 15_000 => put_up(:matching(patch), saved)
@@ -182,6 +198,9 @@ pub fn Session.advance(edit self, ms: u8, saved: [Match]) {
     }
   }
 
+  // A longer gap means that the page wasn't being shown, so most of it doesn't count.
+  ms = u8(min(gap_ms, 255))
+  if @is_late_with(gap_ms - ms) { @interrupt(:stalled) }
   if @screen is :resting(_) {
     @widths = Widths { ..@widths, least: @widths.now, most: @widths.now }
   }
@@ -190,25 +209,37 @@ pub fn Session.advance(edit self, ms: u8, saved: [Match]) {
     self = Session { screen: next, painted_for: saved, swatch: @swatch, widths: @widths }
   } else {
     @age_ms = min(@age_ms + ms, eyes.longest_fade_ms)
+    @behind_ms += gap_ms - ms
   }
 
   if @screen is :resting(_) { @swatch = Swatch() } else { @swatch.glide(ms) }
 }
 
+fn Session.is_late_with(self, uncounted_ms: Int) -> Bool {
+  @behind_ms + uncounted_ms > most_behind_ms
+}
+
 // The part of a session that says what's shown, and when.
-spec data Step { screen: Screen, painted_for: [Match], age_ms: Int, queued: Screen? }
+spec data Step {
+  screen: Screen,
+  painted_for: [Match],
+  age_ms: Int,
+  behind_ms: Int,
+  queued: Screen?,
+}
 
 spec fn step_of(session: Session) -> Step {
   Step {
     screen: session.screen,
     painted_for: session.painted_for,
     age_ms: session.age_ms,
+    behind_ms: session.behind_ms,
     queued: session.queued,
   }
 }
 
 spec fn put_up(screen: Screen, saved: [Match]) -> Step {
-  Step { screen, painted_for: saved, age_ms: 0, queued: none }
+  Step { screen, painted_for: saved, age_ms: 0, behind_ms: 0, queued: none }
 }
 
 // Whether the screen should be put up again, for matches that have changed. A step of a trial or a
@@ -245,21 +276,33 @@ pub fn Session.nudge_swatch(edit self, a: F64, b: F64) {
   if @screen.has_swatch() { @swatch.nudge(a, b) }
 }
 
-pub fn Session.mark_fade(edit self) {
+// A press can come at the end of a stall, before any frame has told of it.
+pub fn Session.mark_fade(edit self, since_frame_ms: Size) {
   claim @queued == match (old @queued, @screen) {
-    (none, :matching(patch)) if @age_ms >= 500 => some(Screen.reviewing(patch, @age_ms))
+    (none, :matching(patch)) if @age_ms >= 500 => if @behind_ms + since_frame_ms > 1000 {
+      some(Screen.paused(:patch(patch), :stalled))
+    } else {
+      some(Screen.reviewing(patch, @age_ms))
+    }
     else => old @queued
   }
 
-  if @is_listening() and @screen is :matching(patch) { @queued = :reviewing(patch, @age_ms) }
+  if @is_listening() and @screen is :matching(patch) {
+    if @is_late_with(since_frame_ms) {
+      @interrupt(:stalled)
+    } else {
+      @queued = :reviewing(patch, @age_ms)
+    }
+  }
 }
 
 // Pauses a step that this spoils.
 pub fn Session.interrupt(edit self, reason: Reason) {
   claim @queued == match (old @queued, @screen, reason) {
-    (none, :resting(subject), :away) | (none, :staring(subject), _) =>
+    (none, :resting(subject), :away) | (none, :staring(subject), :away | :resized) =>
       some(Screen.paused(subject, reason))
-    (none, :matching(patch), _) => some(Screen.paused(:patch(patch), reason))
+    (none, :staring(:patch(patch)) | :matching(patch), _) =>
+      some(Screen.paused(:patch(patch), reason))
     else => old @queued
   }
 
@@ -296,4 +339,40 @@ pub fn Session.finished_match(self) -> Match? {
   :reviewing(patch, fade_ms) = @screen else return none
   if not @is_listening() { return none }
   Match { stared_at: patch.color, ghost: @swatch.chosen(), fade_ms }
+}
+
+// The claims' account of a ghost whose frames come after these gaps.
+fn ghost_after(patch: Patch, gaps: [Size], saved: [Match]) -> Session {
+  claim keeps_time(result, gaps.sum())
+
+  var session = Session { screen: :matching(patch) }
+  for at, gap_ms in gaps {
+    invariant keeps_time(session, gaps[..at].sum())
+
+    session.advance(gap_ms, saved)
+  }
+
+  session
+}
+
+spec fn keeps_time(session: Session, clock_ms: Int) -> Bool {
+  session.queued is none | some(:paused(_, _)) and match session.screen {
+    :matching(_) => session.age_ms == min(clock_ms - session.behind_ms, 60_000)
+    else => session.screen is :paused(_, _)
+  }
+}
+
+spec fn marked(before: Session, since_frame_ms: Size) -> Session {
+  var session = copy before
+  session.mark_fade(since_frame_ms)
+  session
+}
+
+// However the frames come, a fade is recorded within a second of the clock's time, up to a minute.
+pub proof fn fades_are_timed(patch: Patch, gaps: [Size], since_frame_ms: Size, saved: [Match]) {
+  lasted_ms = min(gaps.sum() + since_frame_ms, 60_000)
+  claim if marked(ghost_after(patch, gaps, saved), since_frame_ms).queued
+      is some(:reviewing(_, fade_ms)) {
+    lasted_ms - 1000 <= fade_ms <= lasted_ms
+  }
 }

@@ -23,7 +23,7 @@ test "a trial is a rest, a stare, and then a match" {
   run(edit session, 4300)
   expect session.screen == :matching(coral)
   session.nudge_swatch(-40.0, 0.0)
-  session.mark_fade()
+  session.mark_fade(0)
   run(edit session, 600)
   expect session.finished_match()
     == Match { stared_at: coral.color, ghost: color.hex(0x93b7af), fade_ms: 4200 }
@@ -40,7 +40,7 @@ test "a landscape is stared at for 20 seconds, and then stays gray" {
 test "a ghost that's never marked waits, and counts as lasting a minute" {
   var session = matching_coral()
   run(edit session, 90_000)
-  session.mark_fade()
+  session.mark_fade(0)
   run(edit session, 100)
   expect session.screen == :reviewing(coral, 60_000)
 }
@@ -64,7 +64,7 @@ test "an interrupted match has to be started again" {
 test "an interruption doesn't lose a fade that has been marked" {
   var session = matching_coral()
   run(edit session, 3000)
-  session.mark_fade()
+  session.mark_fade(0)
   session.interrupt(:away)
   run(edit session, 100)
   session.interrupt(:away)
@@ -86,7 +86,7 @@ test "whatever is pressed, screens are steady and a match is of the last color s
       :begin_coral => session.go(:resting(:patch(coral)))
       :begin_green => session.go(:resting(:patch(green)))
       :leave => session.go(:welcome)
-      :mark => session.mark_fade()
+      :mark => session.mark_fade(0)
       :interrupt => session.interrupt(:away)
       :resize(width) => session.resize(width)
     }

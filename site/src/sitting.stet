@@ -1,4 +1,5 @@
 // The state of this visit, and what the person can do to it.
+import browser
 import ./eyes
 import ./notebook
 import ./scene { Look, Scene }
@@ -12,6 +13,9 @@ pub var look = Look.painted
 var order: Order = ""
 
 var session = open_session()
+
+// This is by the clock that `performance.now` reads.
+var last_frame_ms = 0
 
 pub live screen = @session.screen
 pub live age_ms = @session.age_ms
@@ -47,16 +51,16 @@ fn open_session() -> Session {
 task keep_time {
   run while @needs_frames
 
-  var last_frame = (await Window.next_frame()).to_int_clamped()
+  @last_frame_ms = (await Window.next_frame()).to_int_clamped()
   loop {
-    now = (await Window.next_frame()).to_int_clamped()
-
-    // A longer gap means that the page wasn't being shown, so most of it doesn't count.
-    ms = u8((now - last_frame).clamp(0, 255))
-    last_frame = now
-    @session.advance(ms, notebook.matches)
+    now = await Window.next_frame()
+    gap_ms = since_last_frame(now)
+    @last_frame_ms = now.to_int_clamped()
+    @session.advance(gap_ms, notebook.matches)
   }
 }
+
+fn since_last_frame(now: F64) -> Size { max(0, now.to_int_clamped() - @last_frame_ms) }
 
 task notice_absence {
   loop {
@@ -101,7 +105,7 @@ pub fn nudge_swatch(a: F64, b: F64) { @session.nudge_swatch(a, b) }
 // Takes the stage's next step.
 pub fn proceed() {
   match @screen {
-    :matching(_) => @session.mark_fade()
+    :matching(_) => @session.mark_fade(since_last_frame(window.performance.now()))
     :reviewing(_, _) => keep_match()
     :paused(subject, _) => begin(subject)
     :blooming(seen) if @has_bloomed => show_studio(seen, :predicted)

@@ -72,7 +72,11 @@ view Field() {
     on.pointerup={_ = @held.swap_remove(event.id)}
     on.pointercancel={_ = @held.swap_remove(event.id)}
   >
-    <Canvas drawing={@drawing} aria-label={description_of(sitting.screen)} on.measure={sitting.resize_picture(value)}/>
+    <Canvas
+      drawing={@drawing}
+      aria-label={description_of(sitting.screen)}
+      on.measure={sitting.resize_picture(value)}
+    />
     <Dot/>
   </div>
 }

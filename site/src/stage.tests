@@ -72,8 +72,7 @@ test "a page that stalls can't skip a rest" {
   tab.set_frame_rate(1)
   wait(25s)
   expect heading(tab) == "Rest your eyes"
-  wait(10s)
-  expect heading(tab) == "Keep your eyes on the dot"
+  expect becomes_true(10s, () => heading(tab) == "Keep your eyes on the dot")
 }
 
 test "a match is stored with the very colors that were on the canvas, and the time it lasted" {
