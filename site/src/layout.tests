@@ -1,6 +1,6 @@
 // Where things are on the stage, in windows of every size.
-import test_tabs { BoundingBox, BrowserTab, css }
-import ./helpers { open_page, reach }
+import test_tabs { BoundingBox, BrowserTab, css, wait }
+import ./helpers { mark_fade, open_page, reach }
 
 with test_tabs
 
@@ -55,4 +55,57 @@ test "a whole trial fits a tiny window, and the dot keeps still" {
 
   tab.click("Keep this match")
   expect helpers.saved_matches(tab).size == 1
+}
+
+// These are the smallest window, both sides of each of the style sheets' breakpoints, and a few
+// more.
+const widths = [320, 390, 480, 560, 561, 640, 641, 1280]
+const heights = [256, 304, 305, 390, 512, 513, 800]
+
+fn in_every_window(tab: BrowserTab, check: fn()) {
+  // The page gets few frames, so that a rest outlasts all the resizing.
+  tab.set_frame_rate(1)
+  for width in widths {
+    for height in heights {
+      tab.resize(width, height)
+      check()
+    }
+  }
+
+  tab.set_frame_rate(5)
+}
+
+// A resize would pause a stare or a ghost, whose words and buttons take less room than these.
+test "in any window from 320 by 256 up, the stage's fullest screens fit round the same dot" {
+  set_time_limit(300s)
+  tab = open_page()
+  tab.click("Find my ghost colors")
+  reach(tab, "Rest your eyes")
+  var dots = List<BoundingBox>()
+  in_every_window(tab, () => {
+    expect_laid_out(tab)
+    expect_dot_clear(tab)
+    dots.push(tab.bounding_box(css(".dot")))
+  })
+
+  expect helpers.heading(tab) == "Rest your eyes"
+  reach(tab, "Match the ghost")
+  title = each("It lasted a minute or more", "Paused")
+  if title == "Paused" {
+    tab.resize(400, 800)
+  } else {
+    tab.press("left")
+    wait(60s)
+    mark_fade(tab)
+  }
+
+  reach(tab, title)
+  var later_dots = List<BoundingBox>()
+  in_every_window(tab, () => {
+    expect_laid_out(tab)
+    later_dots.push(tab.bounding_box(css(".dot")))
+    expect title != "Paused" or tab.has_text(css("footer"), "The picture changed size")
+  })
+
+  expect later_dots == dots
 }
