@@ -46,7 +46,7 @@ kbd {
   }
 }
 
-@media (max-width: 40rem), (max-height: 32rem) and (orientation: landscape) {
+@media (max-width: 40rem), (max-height: 32rem) {
   footer {
     --pad-size: min(9rem, 28vh);
     flex-direction: column;
@@ -76,6 +76,31 @@ kbd {
   }
 
   kbd {
+    display: none;
+  }
+}
+
+@media (max-width: 35rem) and (max-height: 32rem), (max-height: 19rem) {
+  footer > :global(.pad) {
+    display: none;
+  }
+}
+
+@media (max-width: 35rem) and (max-height: 19rem) {
+  footer {
+    padding-bottom: 0;
+    line-height: 1.25;
+  }
+
+  .controls {
+    gap: 0.375rem;
+  }
+
+  h1 {
+    margin: 0;
+  }
+
+  .advice {
     display: none;
   }
 }

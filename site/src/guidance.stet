@@ -14,7 +14,7 @@ pub view Guidance() {
     <div class="controls">
       <div role="status">
         <h1>{@words.0}</h1>
-        <p>{@words.1}</p>
+        <p class.advice={sitting.screen is not :paused(_, _)}>{@words.1}</p>
       </div>
       <div class="row"><Buttons/></div>
     </div>

@@ -21,6 +21,7 @@ header {
 }
 
 .field {
+  --picture-width: min(100cqw, 225cqh, 60rem);
   position: relative;
   touch-action: none;
   container-type: size;
@@ -33,19 +34,20 @@ header {
 }
 
 .field > :global(canvas) {
-  width: min(100cqw, 225cqh, 60rem);
+  width: var(--picture-width);
 }
 
 .viewing {
   grid-template-rows: 3.5rem minmax(0, 1fr) 8.5rem;
 }
 
-.viewing .field > :global(canvas) {
-  width: min(100cqw, 150cqh, 75rem);
+.viewing .field {
+  --picture-width: min(100cqw, 150cqh, 75rem);
 }
 
+/* In a small picture it shrinks, to stay between the shapes. */
 .dot {
-  width: clamp(26px, 4cqw, 40px);
+  width: min(clamp(26px, 4cqw, 40px), 0.075 * var(--picture-width));
   rotate: -90deg;
 }
 
@@ -76,7 +78,7 @@ p {
 }
 
 /* On a phone that's held sideways, the words go beside the field. */
-@media (max-height: 32rem) and (orientation: landscape) {
+@media (width > 35rem) and (max-height: 32rem) {
   .stage {
     grid-template: 2.75rem minmax(0, 1fr) / minmax(0, 1fr) 17rem;
   }
@@ -87,5 +89,18 @@ p {
 
   .field {
     grid-area: 1 / 1 / 3;
+  }
+}
+
+/* A tiny window does without the disc, and the lowest without the advice too. */
+@media (max-width: 35rem) and (max-height: 32rem) {
+  .stage {
+    grid-template-rows: 2.75rem minmax(0, 1fr) 8.5rem;
+  }
+}
+
+@media (max-width: 35rem) and (max-height: 19rem) {
+  .stage {
+    grid-template-rows: 2.75rem minmax(0, 1fr) 6.5rem;
   }
 }
