@@ -1,5 +1,5 @@
 // Where things are on the stage, in windows of every size.
-import test_tabs { BoundingBox, BrowserTab, css, wait }
+import test_tabs { BoundingBox, BrowserTab, css, role, wait }
 import ./helpers { mark_fade, open_page, reach }
 
 with test_tabs
@@ -108,4 +108,44 @@ test "in any window from 320 by 256 up, the stage's fullest screens fit round th
   })
 
   expect later_dots == dots
+}
+
+const unsaved = "Your changes couldn't be saved on this device."
+
+// Keeps a match that there's no room for.
+fn fail_to_save(tab: BrowserTab) {
+  tab.set_storage_full(true)
+  mark_fade(tab)
+  tab.press("space")
+}
+
+// The whole notice can be read, and it lies over nothing else.
+fn expect_notice_clear(tab: BrowserTab) {
+  notice = tab.bounding_box(css("[role]:not(:has([role]))", showing: unsaved))
+  expect is_within(notice, tab.bounding_box(css("main")))
+  others = tab.bounding_boxes(css("main :is(canvas, button, h1, p):not(.notices *)"))
+  expect not others.any(it => it.overlaps(notice))
+}
+
+test "the notice that a match wasn't saved covers nothing in the next trial, and moves no dot" {
+  set_time_limit(120s)
+  tab = open_page()
+  tab.resize(each(390, 1280), 800)
+  tab.click("Find my ghost colors")
+  reach(tab, "Match the ghost")
+  dot = tab.bounding_box(css(".dot"))
+  fail_to_save(tab)
+  reach(tab, "Match the ghost")
+  expect_notice_clear(tab)
+  expect tab.bounding_box(css(".dot")) == dot and tab.is_visible("Ghost 2 of 6")
+  tab.tap(css(".pad"))
+  tab.tap("It has faded")
+  reach(tab, "It lasted 0.6 s")
+
+  // It's still there off the stage, until it's dismissed.
+  tab.click("Stop")
+  wait(1s)
+  expect tab.has_text(css("body"), unsaved)
+  tab.click(role(:button, "Dismiss"))
+  expect not tab.has_text(css("body"), unsaved)
 }
