@@ -149,3 +149,21 @@ test "the notice that a match wasn't saved covers nothing in the next trial, and
   tab.click(role(:button, "Dismiss"))
   expect not tab.has_text(css("body"), unsaved)
 }
+
+test "in any window, a notice can be read on the stage, and covers and moves nothing" {
+  set_time_limit(300s)
+  tab = helpers.open_first_ghost()
+  fail_to_save(tab)
+  reach(tab, "Match the ghost")
+  mark_fade(tab)
+  var with_notice = List<BoundingBox>(), without = List<BoundingBox>()
+  in_every_window(tab, () => {
+    expect_notice_clear(tab)
+    expect_laid_out(tab)
+    with_notice.push(tab.bounding_box(picture))
+  })
+
+  tab.click(role(:button, "Dismiss"))
+  in_every_window(tab, () => without.push(tab.bounding_box(picture)))
+  expect with_notice == without
+}
