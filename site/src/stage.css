@@ -17,7 +17,32 @@ header {
   display: flex;
   align-items: center;
   justify-content: space-between;
+  gap: 0.5rem;
   padding: 0 1.25rem;
+  container-type: inline-size;
+}
+
+.progress {
+  flex: none;
+}
+
+/* More notices than there's room for are scrolled to, so that they never reach the field. */
+.notices {
+  max-height: 100%;
+  overflow-y: auto;
+  font-size: clamp(0.75rem, 2.5cqw, 1rem);
+  line-height: 1.2;
+}
+
+.notice {
+  display: flex;
+  align-items: center;
+}
+
+@container (max-width: 21rem) {
+  header:has(.notice) .progress {
+    display: none;
+  }
 }
 
 .field {

@@ -1,4 +1,6 @@
 // The gray screen on which all the staring is done. Its dot stays in one place throughout.
+import icons { Icon }
+import notices { Notices }
 import ./canvas { Canvas }
 import ./color
 import ./guidance { Guidance }
@@ -23,12 +25,31 @@ pub view Stage() {
     on.keydown={press(event)}
   >
     <header>
-      <p>{progress()}</p>
+      <p class="progress">{progress()}</p>
+      <NoticeBoard/>
       <button class="ghost" aria-keyshortcuts="Escape" on.click={sitting.leave()}>"Stop"</button>
     </header>
     <Field/>
     <Guidance/>
   </main>
+}
+
+// Stet would otherwise lay its notices over the foot of the window, where the buttons are.
+view NoticeBoard() {
+  <div class="notices">
+    for is_status in [false, true] {
+      <Notices status={is_status}>
+        view show(notice) {
+          <div class="notice">
+            <p>{notice.text}</p>
+            <notices.Button notice={notice} choice={:dismiss} class="ghost icon" aria-label="Dismiss">
+              <Icon name={icons.x}/>
+            </notices.Button>
+          </div>
+        }
+      </Notices>
+    }
+  </div>
 }
 
 fn press(event: KeyEvent) {
