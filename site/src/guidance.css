@@ -89,15 +89,17 @@ kbd {
 @media (max-width: 35rem) and (max-height: 19rem) {
   footer {
     padding-bottom: 0;
+    font-size: 0.8125rem;
     line-height: 1.25;
   }
 
   .controls {
-    gap: 0.375rem;
+    gap: 0.25rem;
   }
 
   h1 {
     margin: 0;
+    font-size: 1.125rem;
   }
 
   .advice {

@@ -14,9 +14,10 @@ pub fn save_matches(tab: BrowserTab, matches: [Match], is_heard: Bool = true) {
 }
 
 // A low frame rate makes the long stares quick to test.
-pub fn open_page(matches: [Match] = []) -> BrowserTab {
+pub fn open_page(matches: [Match] = [], has_touch: Bool = false) -> BrowserTab {
   tab = open_blank_tab()
   if not matches.is_empty() { save_matches(tab, matches) }
+  if has_touch { tab.add_touch_screen() }
   tab.set_frame_rate(5)
   tab.visit("/")
   tab

@@ -78,7 +78,9 @@ fn in_every_window(tab: BrowserTab, check: fn()) {
 // A resize would pause a stare or a ghost, whose words and buttons take less room than these.
 test "in any window from 320 by 256 up, the stage's fullest screens fit round the same dot" {
   set_time_limit(300s)
-  tab = open_page()
+
+  // A touch screen gets larger buttons.
+  tab = open_page(has_touch: each(false, true))
   tab.click("Find my ghost colors")
   reach(tab, "Rest your eyes")
   var dots = List<BoundingBox>()
@@ -152,7 +154,9 @@ test "the notice that a match wasn't saved covers nothing in the next trial, and
 
 test "in any window, a notice can be read on the stage, and covers and moves nothing" {
   set_time_limit(300s)
-  tab = helpers.open_first_ghost()
+  tab = open_page(has_touch: each(false, true))
+  tab.click("Find my ghost colors")
+  reach(tab, "Match the ghost")
   fail_to_save(tab)
   reach(tab, "Match the ghost")
   mark_fade(tab)
