@@ -177,3 +177,18 @@ test "the next person's Undo works after starting over" {
   expect saved_matches(tab)
     == [Match { stared_at: hex(0x010203), ghost: hex(0x040506), fade_ms: 7 }]
 }
+
+test "a question that's asked as a viewing begins isn't there afterward" {
+  tab = open_page(matches: skewed_matches(1))
+  wait(1s)
+  tab.click("Evening coast")
+  wait(100ms)
+  tab.click("Watch it bloom")
+  tab.click("Start over with new eyes")
+  helpers.reach(tab, "Rest your eyes")
+  tab.press("escape")
+  helpers.reach(tab, "Painted for your eyes")
+  expect not tab.is_visible("Forget every match?") and saved_matches(tab).size == 1
+  tab.click("Start over with new eyes")
+  expect tab.is_visible("Forget every match?")
+}
