@@ -192,3 +192,32 @@ test "a question that's asked as a viewing begins isn't there afterward" {
   tab.click("Start over with new eyes")
   expect tab.is_visible("Forget every match?")
 }
+
+test "whichever way the studio is left, it comes back with no question, and can still ask" {
+  set_time_limit(120s)
+  (way_out, way_back) = each(
+    ("Watch it bloom", "Stop"),
+    ("Match 5 more ghosts", "Stop"),
+    ("Colors That Are Not There", "My landscapes"),
+  )
+
+  tab = open_page(matches: skewed_matches(1))
+  wait(1s)
+  tab.click("Rearrange")
+  wait(100ms)
+  tab.click(way_out)
+  tab.click("Start over with new eyes")
+  wait(each(1s, 10s))
+  expect tab.count(css("dialog[open]")) == 0
+  tab.click(way_back)
+  helpers.reach(tab, "Painted for your eyes")
+  expect tab.count(css("dialog[open]")) == 0 and saved_matches(tab).size == 1
+
+  // A studio that's only repainted keeps its question.
+  tab.click("Evening coast")
+  tab.click("Gray")
+  tab.click("Start over with new eyes")
+  wait(1s)
+  tab.click("Forget them")
+  expect saved_matches(tab).is_empty()
+}
