@@ -25,6 +25,12 @@ const columns = [
 ]
 
 pub view Ghosts(order: Order) {
+  // An action outlives its view, so a question would wait for the studio to come back.
+  task drop_question_on_leaving {
+    on_exit(() => forget_all.stop())
+    await until false
+  }
+
   <section class="ledger" aria-labelledby="ghosts">
     <div class="stack">
       <h2 id="ghosts">"Your ghosts"</h2>
