@@ -42,7 +42,12 @@ view NoticeBoard() {
         view show(notice) {
           <div class="notice">
             <p>{notice.text}</p>
-            <notices.Button notice={notice} choice={:dismiss} class="ghost icon" aria-label="Dismiss">
+            <notices.Button
+              notice={notice}
+              choice={:dismiss}
+              class="ghost icon"
+              aria-label="Dismiss"
+            >
               <Icon name={icons.x}/>
             </notices.Button>
           </div>

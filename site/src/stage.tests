@@ -349,3 +349,14 @@ test "going to another tab after the mark leaves the swatch as it was" {
   tab.click("Keep this match")
   expect saved_matches(tab).map(it => it.ghost) == [color.Rgb { red: 147, green: 183, blue: 175 }]
 }
+
+test "a swatch that's one pixel off gray is offered as no color" {
+  tab = open_first_ghost()
+  mark_fade(tab)
+  tab.point_at(css(".field"), 100.0, 100.0)
+  tab.pointer_down()
+  tab.point_at(css(".field"), 101.0, 100.0)
+  tab.pointer_up()
+  tab.click("I saw no color")
+  expect saved_matches(tab).map(it => it.ghost) == [color.Rgb { red: 174, green: 174, blue: 174 }]
+}
