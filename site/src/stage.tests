@@ -360,3 +360,22 @@ test "a swatch that's one pixel off gray is offered as no color" {
   tab.click("I saw no color")
   expect saved_matches(tab).map(it => it.ghost) == [color.Rgb { red: 174, green: 174, blue: 174 }]
 }
+
+// Only this near to gray can a tint round to it. Once the glide is over, the swatch's color is the
+// one that's stored, as other tests show.
+test "all round gray, the button says that there was no color just when the swatch has none" {
+  set_time_limit(120s)
+  tab = open_first_ghost()
+  mark_fade(tab)
+  tab.point_at(css(".field"), 100.0, 100.0)
+  tab.pointer_down()
+  for a in -3..=3 {
+    for b in -3..=3 {
+      tab.point_at(css(".field"), 100.0 + F64(a) / 0.6, 100.0 - F64(b) / 0.6)
+      wait(200ms)
+      is_gray = swatch_color(tab) == hex(0xaeaeae)
+      expect tab.is_visible("I saw no color") == is_gray
+      expect tab.is_visible("Keep this match") != is_gray
+    }
+  }
+}
