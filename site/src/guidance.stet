@@ -55,7 +55,7 @@ view Buttons() {
     :matching(_) => <MainButton>"It has faded"</MainButton>
     :reviewing(patch, _) => {
       <MainButton>
-        if sitting.swatch_aim == color.no_tint { "I saw no color" } else { "Keep this match" }
+        if sitting.chosen_ghost == color.neutral { "I saw no color" } else { "Keep this match" }
       </MainButton>
       <button on.click={sitting.redo(patch)}>"Redo"</button>
     }

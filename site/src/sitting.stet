@@ -27,6 +27,7 @@ pub live painted_for = @session.painted_for
 pub live is_adjusting = @screen.has_swatch()
 pub live swatch_aim = @session.swatch.aim
 pub live swatch_color = @session.swatch.shown.on_field()
+pub live chosen_ghost = @session.swatch.chosen()
 
 // The gray landscape is left in peace for as long as this person's ghosts usually last.
 pub live bloom_ms = eyes.usual_fade_ms(notebook.matches).clamp(4000, 15_000)
