@@ -4,6 +4,7 @@ import ./helpers { heading, mark_fade, open_page, reach, saved_matches }
 
 with test_tabs
 
+const away = "You were away, so this one will start again from its rest."
 const resized = "The picture changed size, so this one will start again from its rest."
 const stalled = "The device fell behind, so this one will start again from its rest."
 
@@ -191,4 +192,45 @@ test "a stall spoils no landscape, and no match that has been marked" {
   tab.set_frame_rate(1)
   wait(22s)
   expect heading(tab) == step
+}
+
+// Tab goes on past the page's last control, which takes the focus from it and leaves it showing.
+fn leave_window(tab: BrowserTab) {
+  tab.focus(css("main"))
+  for _ in 0..=tab.count(css("button")) { tab.press("tab") }
+}
+
+test "going to another window spoils just what going to another tab does" {
+  set_time_limit(120s)
+  (button, step, is_spoiled) = each(
+    ("Find my ghost colors", "Rest your eyes", true),
+    ("Find my ghost colors", "Keep your eyes on the dot", true),
+    ("Find my ghost colors", "Match the ghost", true),
+    ("Watch it bloom", "Keep your eyes on the dot", true),
+    ("Find my ghost colors", marked, false),
+    ("Watch it bloom", "Keep looking at the dot", false),
+  )
+
+  tab = open_at(button, step)
+
+  // The focus may move about within the page.
+  tab.focus("Stop")
+  tab.focus(css("main"))
+  wait(600ms)
+  expect heading(tab) == step
+  leave_window(tab)
+  wait(1s)
+  if is_spoiled { expect_paused(tab, away) } else { expect heading(tab) == step }
+}
+
+test "a rest that has been asked for doesn't begin once the window has been left" {
+  tab = open_at("Find my ghost colors", "Rest your eyes")
+  tab.hide()
+  tab.show()
+  wait(200ms)
+  tab.click("Start again")
+  expect heading(tab) == "Paused"
+  leave_window(tab)
+  wait(30s)
+  expect_paused(tab, away)
 }

@@ -296,21 +296,27 @@ pub fn Session.mark_fade(edit self, since_frame_ms: Size) {
   }
 }
 
-// Pauses a step that this spoils.
+// The screen that has been asked for, or else this one.
+pub fn Session.upcoming(self) -> Screen { @queued else @screen }
+
+// Pauses a step that this spoils. That includes a rest that's about to begin, since a window that
+// has been left still gets frames.
 pub fn Session.interrupt(edit self, reason: Reason) {
   claim @queued == match (old @queued, @screen, reason) {
     (none, :resting(subject), :away) | (none, :staring(subject), :away | :resized) =>
       some(Screen.paused(subject, reason))
+    (some(:resting(subject)), _, :away) => some(Screen.paused(subject, reason))
     (none, :staring(:patch(patch)) | :matching(patch), _) =>
       some(Screen.paused(:patch(patch), reason))
     else => old @queued
   }
 
-  // No rest or stare goes on counting while nobody's there, and no ghost can still be marked.
+  // No rest or stare begins or goes on while nobody's there, and no ghost can still be marked.
   claim if reason is :away and @screen is :resting(_) | :staring(_) { is_called_off(self) }
+  claim if reason is :away { @queued is not some(:resting(_)) }
   claim if @screen is :matching(_) { is_called_off(self) or old @queued is some(:reviewing(_, _)) }
 
-  if @queued is none { @queued = @screen.pause_for(reason) }
+  if @upcoming().pause_for(reason) is some(pause) { @queued = pause }
 }
 
 // Takes the picture's new width. A ghost keeps the size of what was stared at, so it wouldn't fit

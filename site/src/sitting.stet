@@ -70,6 +70,14 @@ task notice_absence {
   }
 }
 
+// The page can still be seen behind another window.
+task notice_other_window {
+  loop {
+    await Window.wait_for(["blur"])
+    @session.interrupt(:away)
+  }
+}
+
 pub fn begin(subject: Subject) { @session.go(:resting(subject)) }
 
 pub fn begin_next_trial() { begin(:patch(trials.next_patch(notebook.matches))) }
