@@ -126,6 +126,11 @@ pub fn Screen.subject(self) -> Subject? {
   }
 }
 
+// Whether it's on the stage, and not paused.
+pub fn Screen.is_under_way(self) -> Bool {
+  self is not (:welcome | :studio(_, _, _) | :paused(_, _))
+}
+
 pub fn Screen.has_swatch(self) -> Bool { self is :matching(_) | :reviewing(_, _) }
 
 // The pause that follows, if this spoils the screen.

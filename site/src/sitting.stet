@@ -1,10 +1,12 @@
 // The state of this visit, and what the person can do to it.
 import browser
+import tab
 import ./eyes
 import ./notebook
 import ./scene { Look, Scene }
 import ./session { Order, Screen, Session, Subject }
 import ./trials { Patch }
+import ./wake_lock
 
 // The studio's controls show these at once, and its picture follows when the session allows.
 pub var scene = Scene {}
@@ -34,9 +36,11 @@ pub live bloom_ms = eyes.usual_fade_ms(notebook.matches).clamp(4000, 15_000)
 pub live has_bloomed = @screen is :blooming(_) and @age_ms >= @bloom_ms
 
 // On other screens there's nothing to time, and the page takes no frames.
-live needs_frames = not @session.is_listening()
-  or @session.needs_repaint(notebook.matches)
-  or @screen is not (:welcome | :studio(_, _, _) | :paused(_, _))
+live needs_frames =
+  not @session.is_listening() or @session.needs_repaint(notebook.matches) or @screen.is_under_way()
+
+// A browser drops the lock of a page that's hidden, so it's asked again when the page comes back.
+live needs_wake_lock = @session.upcoming().is_under_way() and tab.visible
 
 // This is for when the page loads. A second session would escape the first one's half second.
 fn open_session() -> Session {
@@ -62,6 +66,12 @@ task keep_time {
 }
 
 fn since_last_frame(now: F64) -> Size { max(0, now.to_int_clamped() - @last_frame_ms) }
+
+task keep_screen_awake {
+  restart on @needs_wake_lock
+
+  wake_lock.set(@needs_wake_lock)
+}
 
 task notice_absence {
   loop {
