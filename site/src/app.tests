@@ -55,6 +55,27 @@ test "a notebook that can't be read counts as empty" {
   expect heading(tab) == "Colors That Are Not There" and tab.is_visible("Find my ghost colors")
 }
 
+test "the first screen says that the notebook couldn't be read, until there's a new one" {
+  unreadable = "Your saved matches couldn't be read, so the page is starting without them."
+  tab = open_page()
+  expect not tab.is_visible(unreadable)
+  tab.store(:local, "notebook", `{"matches":[{"stared_at":`)
+  tab.reload()
+  expect tab.is_visible(unreadable)
+  tab.click("Find my ghost colors")
+  reach(tab, "Match the ghost")
+  mark_fade(tab)
+  tab.click("I saw no color")
+  expect saved_matches(tab).size == 1
+  expect tab.stored(:local, "notebook.unread") == `{"matches":[{"stared_at":`
+  reach(tab, "Rest your eyes")
+  tab.click("Stop")
+  reach(tab, "Painted for your eyes")
+  tab.click("Colors That Are Not There")
+  reach(tab, "Colors That Are Not There")
+  expect not tab.is_visible(unreadable)
+}
+
 test "a round goes on when the browser has no room to save it" {
   tab = helpers.open_first_ghost()
   tab.set_storage_full(true)

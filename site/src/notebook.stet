@@ -6,6 +6,7 @@ import ./eyes { Match }
 live saved = storage.slot("notebook", Notebook())
 
 pub live matches = @saved.value.matches
+pub live is_unreadable = @saved.is_unreadable
 
 pub fn add(made: Match) { @saved.change(it => it.add(made)) }
 

@@ -12,6 +12,11 @@ pub view Welcome() {
   <main class="welcome" tabindex="-1" autofocus>
     <div class="pitch">
       <h1>"Colors That Are " <em>"Not There"</em></h1>
+      if notebook.is_unreadable {
+        <p class="alert" role="alert">
+          "Your saved matches couldn't be read, so the page is starting without them."
+        </p>
+      }
       <p class="lead">
         "Stare at a color, and it leaves a ghost of another behind. Match a few of your ghosts, "
         "and get a landscape that only comes right once its colors have gone."
