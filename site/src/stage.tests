@@ -379,3 +379,21 @@ test "all round gray, the button says that there was no color just when the swat
     }
   }
 }
+
+test "a resize that slides the field or the pad under a held pointer leaves the swatch as it was" {
+  set_time_limit(120s)
+  tab = open_first_ghost()
+  mark_fade(tab)
+  target = css(each(".field", ".pad"))
+  tab.point_at(target, 76.0, 76.0)
+  tab.pointer_down()
+  was = tab.bounding_box(target)
+  (width, height) = each((1280, 500), (1200, 790))
+  tab.resize(width, height)
+
+  // The pointer stays just where it was in the window.
+  now = tab.bounding_box(target)
+  tab.point_at(target, 76.0 + was.x - now.x, 76.0 + was.y - now.y)
+  wait(1s)
+  expect swatch_color(tab) == color.neutral
+}
