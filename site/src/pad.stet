@@ -14,6 +14,14 @@ pub view Pad() {
   var held = Set<Int>()
   live disc = disc_drawing()
 
+  // A resize slides the pad under a pointer that's held, and that isn't a drag.
+  task let_go_on_resize {
+    loop {
+      await Window.wait_for(["resize"])
+      @held.clear()
+    }
+  }
+
   <div
     class="pad"
     on.pointerdown={

@@ -85,6 +85,14 @@ view Field() {
   var held = Map<Int, Point>()
   live drawing = stage_art.draw(sitting.screen, sitting.swatch_color, sitting.painted_for)
 
+  // A resize slides the field under a pointer that's held, and that isn't a drag.
+  task let_go_on_resize {
+    loop {
+      await Window.wait_for(["resize"])
+      @held.clear()
+    }
+  }
+
   fn drag(event: PointerEvent) {
     drag_swatch(@held.get(event.id) else return, event)
     @held[event.id] = (event.x, event.y)

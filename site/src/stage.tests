@@ -384,11 +384,11 @@ test "a resize that slides the field or the pad under a held pointer leaves the 
   set_time_limit(120s)
   tab = open_first_ghost()
   mark_fade(tab)
-  target = css(each(".field", ".pad"))
+  (control, width, height) = each((".field", 1280, 500), (".pad", 640, 800), (".pad", 1200, 790))
+  target = css(control)
   tab.point_at(target, 76.0, 76.0)
   tab.pointer_down()
   was = tab.bounding_box(target)
-  (width, height) = each((1280, 500), (1200, 790))
   tab.resize(width, height)
 
   // The pointer stays just where it was in the window.
