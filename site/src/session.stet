@@ -43,9 +43,10 @@ pub type Session {
   pub readonly age_ms: FadeMs = 0,
   pub readonly queued: Screen? = none,
   pub readonly swatch: Swatch = Swatch(),
-  behind_ms: Int where it >= 0 = 0,
+  behind_ms: Int = 0,
   widths: Widths = Widths {},
 }
+  claim @behind_ms >= 0
   claim if @queued is some(next) { may_follow(@screen, @age_ms, next) }
   claim if @queued is some(next) { not is_earned(next) or next is :reviewing(_, _) }
   // Nothing flashes, since a screen is never replaced or repainted in its first half second.
