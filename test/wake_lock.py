@@ -87,9 +87,9 @@ def check_late_grant(tab):
 
 def check_silence(tab):
     tab.reach("Keep your eyes")
-    words = tab.run("document.body.innerText")["value"].split()
-    expected = "Ghost 1 of 6 Stop Keep your eyes on the dot Blink if you need to, but don't look away."
-    assert " ".join(words) == expected, f"Without a lock, the page says: {' '.join(words)}"
+    said = " ".join(tab.run("document.body.innerText")["value"].split())
+    usual = "Ghost 1 of 6 Stop Keep your eyes on the dot Blink if you need to, but don't look away."
+    assert said == usual, f"Without a lock, the page says: {said}"
 
 
 with chromium.tabs() as open_tab:

@@ -1,6 +1,5 @@
 // The state of this visit, and what the person can do to it.
 import browser
-import tab
 import ./eyes
 import ./notebook
 import ./scene { Look, Scene }
@@ -18,6 +17,8 @@ var session = open_session()
 
 // This is by the clock that `performance.now` reads.
 var last_frame_ms = 0
+
+var is_visible = Window.is_visible()
 
 pub live screen = @session.screen
 pub live age_ms = @session.age_ms
@@ -40,7 +41,7 @@ live needs_frames =
   not @session.is_listening() or @session.needs_repaint(notebook.matches) or @screen.is_under_way()
 
 // A browser drops the lock of a page that's hidden, so it's asked again when the page comes back.
-live needs_wake_lock = @session.upcoming().is_under_way() and tab.visible
+live needs_wake_lock = @session.upcoming().is_under_way() and @is_visible
 
 // This is for when the page loads. A second session would escape the first one's half second.
 fn open_session() -> Session {
@@ -76,7 +77,8 @@ task keep_screen_awake {
 task notice_absence {
   loop {
     await Window.wait_for(["visibilitychange"])
-    if not Window.is_visible() { @session.interrupt(:away) }
+    @is_visible = Window.is_visible()
+    if not @is_visible { @session.interrupt(:away) }
   }
 }
 
