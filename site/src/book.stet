@@ -23,13 +23,38 @@ pub fn Notebook.add(edit self, made: Match) {
 // Gives none if the match had already gone, which a tab may not have heard.
 pub fn Notebook.remove(edit self, unwanted: Match) -> Removal? {
   claim match result {
-    some(removal) =>
-      removal.matched == unwanted and is_with(old @matches, @matches, unwanted, removal.position)
-    none => not (old @matches).has(unwanted) and @matches == old @matches
+    some(removal) => is_meant(old @matches, unwanted, removal.matched)
+      and is_with(old @matches, @matches, removal.matched, removal.position)
+    none => is_gone(old @matches, unwanted) and @matches == old @matches
   }
 
-  position = try @matches.find(unwanted)
+  position = try @position_of(unwanted)
   Removal { matched: @matches.remove(position), position, clearings: @clearings }
+}
+
+// Gives the viewer's word for a match, or takes it back.
+pub fn Notebook.set_vouched(edit self, shown: Match, is_vouched: Bool) {
+  position = @position_of(shown) else return
+  @matches[position].is_vouched = is_vouched
+}
+
+// A row can be behind the notebook, so its match may have been vouched for since, or left out.
+fn Notebook.position_of(self, shown: Match) -> Size? {
+  if @matches.find(shown) is some(position) { return position }
+  @matches.find(Match { ..shown, is_vouched: not shown.is_vouched })
+}
+
+spec fn is_same_but_for_word(one: Match, other: Match) -> Bool {
+  Match { ..one, is_vouched: other.is_vouched } == other
+}
+
+// Of two matches that differ only in the viewer's word, a row means the one that it shows.
+spec fn is_meant(matches: [Match], shown: Match, stored: Match) -> Bool {
+  if matches.has(shown) { stored == shown } else { is_same_but_for_word(stored, shown) }
+}
+
+spec fn is_gone(matches: [Match], shown: Match) -> Bool {
+  every stored in matches { not is_same_but_for_word(stored, shown) }
 }
 
 // Returns whether the match was put back.
@@ -58,7 +83,7 @@ spec fn is_with(longer: [Match], shorter: [Match], extra: Match, position: Int) 
 }
 
 // The claims' account of all that tabs can do to a notebook while an Undo is on offer.
-pub type Change = add(Match) | remove(Match) | restore(Removal) | clear
+pub type Change = add(Match) | remove(Match) | restore(Removal) | set_vouched(Match, Bool) | clear
 
 fn changed(before: Notebook, change: Change) -> Notebook {
   claim result.clearings == before.clearings + (if change is :clear { 1 } else { 0 })
@@ -68,6 +93,7 @@ fn changed(before: Notebook, change: Change) -> Notebook {
     :add(made) => notes.add(made)
     :remove(unwanted) => _ = notes.remove(unwanted)
     :restore(removal) => _ = notes.restore(removal)
+    :set_vouched(shown, is_vouched) => notes.set_vouched(shown, is_vouched)
     :clear => notes.clear()
   }
 
