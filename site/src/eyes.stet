@@ -61,6 +61,32 @@ pub fn Eyes.ghost_of(self, paint: Rgb) -> Tint {
   Tint.rounded((along * a - across * b) / total, (along * b + across * a) / total)
 }
 
+// The middle one of someone's lessons, which a few wild matches can't drag far.
+pub type UsualGhost { along: F64, across: F64 }
+
+// Gives none if fewer than five matches teach anything, which is too few to say what's usual.
+pub fn usual_ghost(matches: [Match]) -> UsualGhost? {
+  lessons = matches.filter_map(lesson_from)
+  if lessons.size < 5 { return none }
+  UsualGhost {
+    along: median(lessons.map(it => it.along)),
+    across: median(lessons.map(it => it.across)),
+  }
+}
+
+pub fn UsualGhost.left_by(self, paint: Rgb) -> Tint {
+  seen = paint.tint()
+  (a, b) = (F64(seen.a), F64(seen.b))
+  Tint.rounded(@along * a - @across * b, @along * b + @across * a)
+}
+
+fn median(numbers: [F64]) -> F64 {
+  require numbers.size > 0
+
+  sorted = numbers.sorted()
+  (sorted[(sorted.size - 1) / 2] + sorted[sorted.size / 2]) / 2.0
+}
+
 // The median time that the ghosts lasted. A match that was left gray had no ghost to time.
 pub fn usual_fade_ms(matches: [Match]) -> Int {
   times = matches.filter(it => it.ghost != color.neutral).map(it => Int(it.fade_ms)).sorted()

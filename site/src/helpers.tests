@@ -1,7 +1,7 @@
 // Steps and questions that the page tests share.
 import json { Json }
 import test_tabs { BrowserTab, becomes_true, css, open_blank_tab, wait }
-import ./color { Rgb, Tint }
+import ./color { Rgb, Tint, hex }
 import ./trials
 import ./eyes { Match }
 
@@ -71,6 +71,18 @@ pub fn skewed_matches(count: Size) -> List<Match> {
     Match { stared_at, ghost, fade_ms: 4000 + 1000 * i }
   })
 }
+
+// A round of Coral, Green, Blue, Gold, Teal and Orchid, in which a thumb slipped on Blue.
+pub const slip: List<Match> = [
+  Match { stared_at: hex(0xff8386), ghost: hex(0x79bbbf), fade_ms: 4000 },
+  Match { stared_at: hex(0x5ecb43), ghost: hex(0xc89cd2), fade_ms: 5000 },
+  Match { stared_at: hex(0x7daeff), ghost: hex(0xd999ac), fade_ms: 14_000 },
+  Match { stared_at: hex(0xe1a102), ghost: hex(0x94afdb), fade_ms: 6000 },
+  Match { stared_at: hex(0x05c5cd), ghost: hex(0xd0a09f), fade_ms: 12_000 },
+  Match { stared_at: hex(0xe47dfb), ghost: hex(0x90bc86), fade_ms: 13_000 },
+]
+
+pub fn with_ghost(matched: Match, ghost: u32) -> Match { Match { ..matched, ghost: hex(ghost) } }
 
 // The top left corner of a landscape is always its highest sky.
 pub fn sky_color(tab: BrowserTab) -> Rgb {
