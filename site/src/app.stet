@@ -1,10 +1,12 @@
 import widgets/dialog
+import ./eyes { Eyes }
 import ./notebook
 import ./pad
 import ./session { Session }
 import ./sitting
 import ./stage { Stage }
 import ./studio { Studio }
+import ./verdicts
 import ./welcome { Welcome }
 
 // Whichever handler does it, a match is stored only as a finished trial gave it.
@@ -25,6 +27,10 @@ claim never uses Storage.set except [
   notebook.restore,
   notebook.clear,
 ]
+
+// No screen learns from the matches without leaving out the doubtful ones.
+claim never uses Eyes.new except [verdicts.learned_eyes]
+claim never uses eyes.usual_fade_ms except [verdicts.learned_fade_ms]
 
 // No handler gets round the session's rules by starting another, or by making time pass.
 claim never uses Session.new except [sitting.open_session]

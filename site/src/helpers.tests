@@ -1,6 +1,6 @@
 // Steps and questions that the page tests share.
 import json { Json }
-import test_tabs { BrowserTab, becomes_true, css, open_blank_tab, wait }
+import test_tabs { BrowserTab, becomes_true, css, in_row, open_blank_tab, wait }
 import ./color { Rgb, Tint, hex }
 import ./trials
 import ./eyes { Match }
@@ -83,6 +83,9 @@ pub const slip: List<Match> = [
 ]
 
 pub fn with_ghost(matched: Match, ghost: u32) -> Match { Match { ..matched, ghost: hex(ghost) } }
+
+// The code of the paint for the Mountain lake's larches.
+pub fn larch(tab: BrowserTab) -> Text { tab.texts(in_row("Larch", css(".sample")))[1] }
 
 // The top left corner of a landscape is always its highest sky.
 pub fn sky_color(tab: BrowserTab) -> Rgb {

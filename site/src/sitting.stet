@@ -1,10 +1,10 @@
 // The state of this visit, and what the person can do to it.
 import browser
-import ./eyes
 import ./notebook
 import ./scene { Look, Scene }
 import ./session { Order, Screen, Session, Subject }
 import ./trials { Patch }
+import ./verdicts
 import ./wake_lock
 
 // The studio's controls show these at once, and its picture follows when the session allows.
@@ -33,7 +33,7 @@ pub live swatch_color = @session.swatch.shown.on_field()
 pub live chosen_ghost = @session.swatch.chosen()
 
 // The gray landscape is left in peace for as long as this person's ghosts usually last.
-pub live bloom_ms = eyes.usual_fade_ms(notebook.matches).clamp(4000, 15_000)
+pub live bloom_ms = verdicts.learned_fade_ms(notebook.matches).clamp(4000, 15_000)
 pub live has_bloomed = @screen is :blooming(_) and @age_ms >= @bloom_ms
 
 // On other screens there's nothing to time, and the page takes no frames.

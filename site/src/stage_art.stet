@@ -1,11 +1,12 @@
 // What the stage's canvas shows on each screen.
 import ./color { Rgb }
 import ./drawing { Drawing }
-import ./eyes { Eyes, FadeMs, Match }
+import ./eyes { FadeMs, Match }
 import ./landscape { Landscape }
 import ./session { Screen }
 import ./trial_art
 import ./trials { Patch }
+import ./verdicts { learned_eyes }
 
 pub fn draw(screen: Screen, swatch: Rgb, matches: [Match]) -> Drawing {
   claim match screen {
@@ -18,15 +19,15 @@ pub fn draw(screen: Screen, swatch: Rgb, matches: [Match]) -> Drawing {
     :matching(_) | :reviewing(_, _) =>
       result.marks is [ghost, sample] and ghost.fill == color.neutral and sample.fill == swatch
     :staring(:landscape(shown)) =>
-      identical(result, Landscape(shown, Eyes(matches)).drawing(:painted))
-    :blooming(shown) => identical(result, Landscape(shown, Eyes(matches)).drawing(:gray))
+      identical(result, Landscape(shown, learned_eyes(matches)).drawing(:painted))
+    :blooming(shown) => identical(result, Landscape(shown, learned_eyes(matches)).drawing(:gray))
   }
 
   match screen {
     :staring(:patch(patch)) => trial_art.stare(patch)
     :matching(patch) | :reviewing(patch, _) => trial_art.comparison(patch.shape, swatch)
-    :staring(:landscape(shown)) => Landscape(shown, Eyes(matches)).drawing(:painted)
-    :blooming(shown) => Landscape(shown, Eyes(matches)).drawing(:gray)
+    :staring(:landscape(shown)) => Landscape(shown, learned_eyes(matches)).drawing(:painted)
+    :blooming(shown) => Landscape(shown, learned_eyes(matches)).drawing(:gray)
     else => trial_art.blank()
   }
 }

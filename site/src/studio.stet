@@ -3,7 +3,6 @@ import icons { Icon }
 import widgets/tabs
 import ./canvas { Canvas }
 import ./drawing { Drawing }
-import ./eyes { Eyes }
 import ./ghosts { Ghosts }
 import ./keepsake
 import ./landscape { Landscape }
@@ -13,9 +12,10 @@ import ./scene { Look, Place, Scene }
 import ./session { Order }
 import ./sitting
 import ./trials { round_size }
+import ./verdicts { learned_eyes }
 
 pub view Studio(shown: Scene, look: Look, order: Order) {
-  live landscape = Landscape(shown, Eyes(sitting.painted_for))
+  live landscape = Landscape(shown, learned_eyes(sitting.painted_for))
   live drawing = @landscape.drawing(look)
 
   <main class="studio" tabindex="-1" autofocus>
@@ -50,14 +50,14 @@ pub view Studio(shown: Scene, look: Look, order: Order) {
 }
 
 view Controls(on.save) {
-  live count = sitting.painted_for.size
+  live used = verdicts.counted(sitting.painted_for).size
 
   <aside>
     <div class="offer">
       <h1>
-        if @count == 0 { "Painted for typical eyes" } else { "Painted for your eyes" }
+        if @used == 0 { "Painted for typical eyes" } else { "Painted for your eyes" }
       </h1>
-      <p class="muted">{basis(@count)}</p>
+      <p class="muted">{basis(sitting.painted_for.size, @used)}</p>
       <button class="primary large" on.click={sitting.begin(:landscape(sitting.scene))}>
         <Icon name={icons.eye}/>"Watch it bloom"
       </button>
@@ -78,7 +78,7 @@ view Controls(on.save) {
 }
 
 view PlaceButton(place: Place) {
-  live thumbnail = Landscape(Scene { place }, Eyes([])).drawing(:wanted)
+  live thumbnail = Landscape(Scene { place }, learned_eyes([])).drawing(:wanted)
 
   <button
     class="ghost"
@@ -90,17 +90,24 @@ view PlaceButton(place: Place) {
   </button>
 }
 
-fn basis(count: Int) -> Text {
-  if count == 0 {
+fn basis(saved: Int, used: Int) -> Text {
+  if saved == 0 {
     return "You haven't matched any ghosts yet, so these colors are a guess."
   }
 
-  learned = "These colors were mixed from {count.with_noun("match", "matches")} of yours."
-  if count < round_size {
-    "{learned} Hues that you haven't tried are still a guess."
-  } else {
-    learned
+  if used == 0 {
+    return "Your matches disagree with each other, so all {saved} were left out, "
+      + "and these colors are a guess."
   }
+
+  var words = "These colors were mixed from {used.with_noun("match", "matches")} of yours."
+  if used < saved {
+    left_out = (saved - used).with_noun("match was", "matches were")
+    words.add(" {left_out} left out for disagreeing with your others.")
+  }
+
+  if saved < round_size { words.add(" Hues that you haven't tried are still a guess.") }
+  words
 }
 
 fn invitation() -> Text {

@@ -1,6 +1,6 @@
 import test_tabs { BrowserTab, css, role, wait }
 import ./color { Rgb, Tint, hex }
-import ./eyes { Match }
+import ./eyes { Eyes, Match }
 import ./helpers { heading, mark_fade, open_page, reach, saved_matches, skewed_matches, sky_color }
 
 with test_tabs
@@ -13,7 +13,7 @@ test "the last match of a round opens the studio, and the matches outlast a relo
   tab.click("Match 1 more ghost")
   reach(tab, "Match the ghost")
   expect tab.is_visible("Ghost 6 of 6")
-  tab.press("left")
+  for _ in 0..12 { tab.press("left") }
   mark_fade(tab)
   tab.click("Keep this match")
   reach(tab, "Painted for your eyes")
@@ -29,11 +29,13 @@ test "the sky is painted so that this person's own ghost of it is the wanted blu
   expect ghost.squared_distance(wanted) <= 100
 }
 
-test "every screen draws the paints that were mixed from all the saved matches" {
+test "every screen draws the paints that were mixed from all the counted matches" {
   set_time_limit(120s)
 
   // The later matches disagree with the earlier ones, so leaving any out changes the paints.
-  matches = skewed_matches(12) + skewed_matches(12).map(it => Match { ..it, ghost: hex(0xaeaeae) })
+  // They're vouched for, so that they all count.
+  made = skewed_matches(12) + skewed_matches(12).map(it => Match { ..it, ghost: hex(0xaeaeae) })
+  matches = made.map(it => Match { ..it, is_vouched: true })
   mixed = Landscape(Scene {}, Eyes(matches)).recipes
   [sky, grass] = mixed.filter(it => it.shade.name is "High sky" | "Grass").map(it => it.paint)
     else panic("a shade is missing")

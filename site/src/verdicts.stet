@@ -1,6 +1,6 @@
 // Decides which matches to learn from, so that one slip of the thumb can't spoil a landscape.
 import ./color
-import ./eyes { Match, UsualGhost }
+import ./eyes { Eyes, Match, UsualGhost }
 
 // These are distances in tint, of which an eye tells about 20 apart.
 const odd_beyond = 50
@@ -47,3 +47,8 @@ pub fn counted(matches: [Match]) -> List<Match> {
 
   kept
 }
+
+// All that the page learns from the saved matches, it learns through these two.
+pub fn learned_eyes(matches: [Match]) -> Eyes { Eyes(counted(matches)) }
+
+pub fn learned_fade_ms(matches: [Match]) -> Int { eyes.usual_fade_ms(counted(matches)) }

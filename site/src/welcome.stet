@@ -1,10 +1,10 @@
 // The first screen, which shows the trick and explains how to take part.
 import ./canvas { Canvas }
-import ./eyes { Eyes }
 import ./landscape { Landscape }
 import ./notebook
 import ./scene { Scene }
 import ./sitting
+import ./verdicts { learned_eyes }
 
 pub view Welcome() {
   live is_new = notebook.matches.is_empty()
@@ -51,7 +51,7 @@ pub view Welcome() {
 
 // One landscape, cut into three of its looks.
 view Triptych() {
-  live sample = Landscape(Scene {}, Eyes(sitting.painted_for))
+  live sample = Landscape(Scene {}, learned_eyes(sitting.painted_for))
 
   <figure>
     <div

@@ -2,8 +2,9 @@
 import math { tau }
 import ./color { Rgb, Tint }
 import ./drawing { Drawing, Line, Mark }
-import ./eyes { Eyes, Match }
+import ./eyes { Match }
 import ./paths { around, circle }
+import ./verdicts
 
 const side = 400
 const center = (200.0, 200.0)
@@ -12,7 +13,7 @@ const ring_strength = 120.0
 const ink = Line { color: color.hex(0x333333), width: 3.0 }
 
 pub fn draw(matches: [Match]) -> Drawing {
-  viewer = Eyes(matches)
+  viewer = verdicts.learned_eyes(matches)
   var marks: List<Mark> = [Mark { path: circle(center, 198.0), fill: color.neutral }]
   for step in 0..hue_count {
     hue = tau * F64(step) / F64(hue_count)
