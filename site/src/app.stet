@@ -25,6 +25,7 @@ claim never uses Storage.set except [
   notebook.add,
   notebook.remove,
   notebook.restore,
+  notebook.set_vouched,
   notebook.clear,
 ]
 

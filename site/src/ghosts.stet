@@ -11,6 +11,7 @@ import ./notebook
 import ./session { Order }
 import ./sitting
 import ./trials
+import ./verdicts { Verdict }
 import ./wheel
 
 data Row { number: Int, name: Text, fade_ms: Int }
@@ -59,6 +60,7 @@ pub view Ghosts(order: Order) {
 
 view Matches(matches: List<Match>, order: Order) {
   live rows = List.filled_by(matches.size, i => row_for(i + 1, matches[i]))
+  live judged = verdicts.judge(matches)
   live table = data_table.table(
     @rows,
     row => "{row.number}",
@@ -71,8 +73,9 @@ view Matches(matches: List<Match>, order: Order) {
   <data_table.Table table={@table} label="Your matches" empty="Your matches will be listed here.">
     view cell(row, field) {
       matched = matches.get(row.number - 1) else return
+      verdict = @judged.get(row.number - 1) else return
       match field {
-        "name" => "{row.name}"
+        "name" => <Title name={row.name} matched={matched} verdict={verdict}/>
         "stared_at" => <Chip shown={matched.stared_at}/>
         "ghost" => <Chip shown={matched.ghost}/>
         "fade_ms" => "{eyes.in_seconds(matched.fade_ms)}"
@@ -86,6 +89,30 @@ view Matches(matches: List<Match>, order: Order) {
       }
     }
   </data_table.Table>
+}
+
+// An odd match's word and button go with its name, since there's no room for another column.
+view Title(name: Str, matched: Match, verdict: Verdict) {
+  <span class="title">
+    <span>{name}</span>
+    if word_for(verdict) is some(word) { <em class="verdict">{word}</em> }
+    if verdict is :doubtful | :trusted {
+      // It's one button, so that it keeps the focus. A double click mustn't undo itself.
+      <button
+        class="small"
+        on.click={if event.click_count <= 1 { notebook.set_vouched(matched, verdict == :doubtful) }}
+      >
+        if verdict == :doubtful { "Use it anyway" } else { "Leave it out" }
+      </button>
+    }
+  </span>
+}
+
+table word_for(verdict: Verdict) -> Str? {
+  :usual     => none
+  :confirmed => "Confirmed"
+  :trusted   => "Trusted"
+  :doubtful  => "Doubtful"
 }
 
 fn row_for(number: Int, matched: Match) -> Row {

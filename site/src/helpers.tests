@@ -87,6 +87,9 @@ pub fn with_ghost(matched: Match, ghost: u32) -> Match { Match { ..matched, ghos
 // The code of the paint for the Mountain lake's larches.
 pub fn larch(tab: BrowserTab) -> Text { tab.texts(in_row("Larch", css(".sample")))[1] }
 
+// The name, the word and any offer of each match that's marked as odd.
+pub fn odd_rows(tab: BrowserTab) -> List<Text> { tab.texts(css(".title:has(.verdict)")) }
+
 // The top left corner of a landscape is always its highest sky.
 pub fn sky_color(tab: BrowserTab) -> Rgb {
   color_in(tab, css(":is(.field, .easel) canvas:last-of-type"), 0.01, 0.01)

@@ -14,4 +14,8 @@ pub fn remove(unwanted: Match) -> Removal? { @saved.change(it => it.remove(unwan
 
 pub fn restore(removal: Removal) -> Bool { @saved.change(it => it.restore(removal)) }
 
+pub fn set_vouched(shown: Match, is_vouched: Bool) {
+  @saved.change(it => it.set_vouched(shown, is_vouched))
+}
+
 pub fn clear() { @saved.change(it => it.clear()) }
