@@ -202,3 +202,17 @@ test "a doubtful row's word and buttons can be seen and tapped without scrolling
   tab.tap("Remove match 3")
   expect saved_matches(tab).size == 5
 }
+
+test "a doubtful match's dots are square, and show from under a later match to that color" {
+  legend = "The square ones are doubtful"
+  later = with_ghost(slip[2], 0xbcad86)
+  tab = open_page(matches: slip + [later])
+
+  // This is the middle of Blue's inner dot, and then a corner that a round dot wouldn't reach.
+  expect color_in(tab, css(".wheel"), 0.454, 0.763) == later.ghost
+  expect color_in(tab, css(".wheel"), 0.487, 0.796) == slip[2].ghost
+  expect tab.has_text(css("main"), legend)
+  click_and_wait(tab, "Use it anyway")
+  expect color_in(tab, css(".wheel"), 0.487, 0.796) != slip[2].ghost
+  expect not tab.has_text(css("main"), legend)
+}

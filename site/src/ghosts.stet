@@ -26,6 +26,8 @@ const columns = [
 ]
 
 pub view Ghosts(order: Order) {
+  live has_doubts = verdicts.judge(sitting.painted_for).has(:doubtful)
+
   // An action outlives its view, so a question would wait for the studio to come back.
   task drop_question_on_leaving {
     on_exit(() => forget_all.stop())
@@ -38,6 +40,9 @@ pub view Ghosts(order: Order) {
       <p class="muted">
         "Each color of the outer ring should leave you the ghost that's just inside it. "
         "The dots are your matches."
+        if @has_doubts {
+          " The square ones are doubtful, and the rings leave them out."
+        }
       </p>
       <Canvas
         class="wheel"

@@ -3,7 +3,7 @@ import math { tau }
 import ./color { Rgb, Tint }
 import ./drawing { Drawing, Line, Mark }
 import ./eyes { Match }
-import ./paths { around, circle }
+import ./paths { Point, around, circle }
 import ./verdicts
 
 const side = 400
@@ -22,7 +22,12 @@ pub fn draw(matches: [Match]) -> Drawing {
     marks.push(segment(hue, 72.0, 142.0, viewer.ghost_of(paint).on_field()))
   }
 
-  for matched in matches { marks.extend(pins(matched)) }
+  // The squares are larger and go underneath, so that a color's other matches can't hide them.
+  for i, verdict in verdicts.judge(matches) {
+    if verdict == :doubtful { marks.extend(pins(matches[i], square_dot)) }
+  }
+
+  for matched in verdicts.counted(matches) { marks.extend(pins(matched, round_dot)) }
   Drawing { width: side, height: side, marks }
 }
 
@@ -36,13 +41,19 @@ fn segment(hue: F64, inner: F64, outer: F64, fill: Rgb) -> Mark {
 }
 
 // A match is two joined dots, in the color that was stared at and in its ghost.
-fn pins(matched: Match) -> List<Mark> {
+fn pins(matched: Match, dot: fn(Point) -> Text) -> List<Mark> {
   hue = matched.stared_at.tint().hue()
   outer = around(center, hue, 173.0)
   inner = around(center, hue, 107.0)
   [
     Mark { path: paths.line([outer, inner]), line: Line { ..ink, width: 1.5 } },
-    Mark { path: circle(outer, 13.0), fill: matched.stared_at, line: ink },
-    Mark { path: circle(inner, 13.0), fill: matched.ghost, line: ink },
+    Mark { path: dot(outer), fill: matched.stared_at, line: ink },
+    Mark { path: dot(inner), fill: matched.ghost, line: ink },
   ]
+}
+
+fn round_dot(at: Point) -> Text { circle(at, 13.0) }
+
+fn square_dot(at: Point) -> Text {
+  paths.rectangle(at.0 - 16.0, at.1 - 16.0, at.0 + 16.0, at.1 + 16.0)
 }
