@@ -5,10 +5,10 @@ const blue = Match { stared_at: hex(0x7daeff), ghost: hex(0xd999ac), fade_ms: 14
 const vouched_blue = Match { ..blue, is_vouched: true }
 const quicker_blue = Match { ..blue, fade_ms: 3000 }
 
-test "a notebook from before there were doubts opens, with no match vouched for" {
+test "a notebook from before there were doubts opens, with no match vouched for or a check" {
   saved = `{"matches":[{"stared_at":{"red":125,"green":174,"blue":255},"ghost":{"red":217,"green":153,"blue":172},"fade_ms":14000}],"clearings":1}`
   [opened] = json.decode<Notebook>(saved).matches else panic("there should be one match")
-  expect opened == blue and not opened.is_vouched
+  expect opened == blue and not opened.is_vouched and not opened.is_check
 }
 
 test "vouching changes just that match, however often it's pressed, and can be taken back" {

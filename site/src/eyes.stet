@@ -8,8 +8,16 @@ pub const longest_fade_ms = 60_000
 pub type FadeMs = Int where 0 <= it <= longest_fade_ms
 
 // The color that was stared at, the swatch that matched its ghost, and how long the ghost lasted.
-// `is_vouched` is the viewer's word that it should count, however odd it is.
-pub data Match { stared_at: Rgb, ghost: Rgb, fade_ms: FadeMs, is_vouched: Bool = false }
+// `is_vouched` is the viewer's word that it should count, however odd it is. `is_check` means that
+// it was made to check a doubtful color, and so belongs to no round.
+pub data Match {
+  stared_at: Rgb,
+  ghost: Rgb,
+  fade_ms: FadeMs,
+  is_vouched: Bool = false,
+  is_check: Bool = false,
+}
+
 pub Match is Json
 
 // Until we know better, a ghost is the exact opposite of its color, and this much as strong.

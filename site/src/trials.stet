@@ -1,12 +1,19 @@
 // The patches that are stared at, and the order that they come in.
 import ./color { Rgb }
 import ./eyes { Match }
+import ./verdicts
 
 pub const round_size = 6
 
 pub type Shape = heart | star | flower | drop | leaf | gem
 
 pub data Patch { name: Text, color: Rgb, shape: Shape }
+
+// A trial that isn't a check is one of a round.
+pub data Trial { patch: Patch, check: Check? = none }
+
+// A check's place in its run. It carries the rest of the run, so that goes wherever it does.
+pub data Check { number: Int, later: List<Patch> }
 
 // Twelve vivid colors, each as light as the blank screen. Either half goes evenly round the hue
 // circle, in long strides, so that what's left of one ghost can't pass for the next.
@@ -32,4 +39,34 @@ pub fn next_patch(matches: [Match]) -> Patch {
 }
 
 // How many matches of the current round have been made.
-pub fn made_this_round(matches: [Match]) -> Int { matches.size % round_size }
+pub fn made_this_round(matches: [Match]) -> Int {
+  matches.count(it => not it.is_check) % round_size
+}
+
+// The patches that have matches but none that counts, in the order of their oldest matches.
+pub fn patches_to_check(matches: [Match]) -> List<Patch> {
+  counted = verdicts.counted(matches)
+  patches
+    .filter(
+      patch => oldest_match(patch, matches) is not none and oldest_match(patch, counted) is none
+    )
+    .sorted_by(patch => oldest_match(patch, matches) else panic("it has no match"))
+}
+
+fn oldest_match(patch: Patch, matches: [Match]) -> Size? {
+  matches.find_where(it => it.stared_at == patch.color)
+}
+
+// Begins a run of checks, if any color needs one.
+pub fn first_check(matches: [Match]) -> Trial? { check_from(patches_to_check(matches), 1) }
+
+fn check_from(remaining: [Patch], number: Int) -> Trial? {
+  Trial { patch: try remaining.first(), check: Check { number, later: remaining[1..] } }
+}
+
+// What follows once this trial's match has been saved, unless that ended its round or its run.
+pub fn Trial.next(self, matches: [Match]) -> Trial? {
+  if @check is some(check) { return check_from(check.later, check.number + 1) }
+  if made_this_round(matches) == 0 { return none }
+  Trial { patch: next_patch(matches) }
+}
