@@ -53,11 +53,11 @@ table cause(reason: Reason) -> Str {
 view Buttons() {
   match sitting.screen {
     :matching(_) => <MainButton>"It has faded"</MainButton>
-    :reviewing(patch, _) => {
+    :reviewing(trial, _) => {
       <MainButton>
         if sitting.chosen_ghost == color.neutral { "I saw no color" } else { "Keep this match" }
       </MainButton>
-      <button on.click={sitting.redo(patch)}>"Redo"</button>
+      <button on.click={sitting.redo(trial)}>"Redo"</button>
     }
     :paused(_, _) => <MainButton>"Start again"</MainButton>
     :blooming(seen) if sitting.has_bloomed => {

@@ -3,7 +3,7 @@
 import ./eyes { FadeMs, Match }
 import ./scene { Look, Scene }
 import ./swatch { Swatch }
-import ./trials { Patch }
+import ./trials { Trial }
 
 pub const steady_ms = 500
 pub const rest_ms = 8000
@@ -12,7 +12,7 @@ const landscape_stare_ms = 20_000
 const most_behind_ms = 1000
 
 // What's stared at.
-pub type Subject = patch(Patch) | landscape(Scene)
+pub type Subject = trial(Trial) | landscape(Scene)
 
 // The order of the studio's list of matches, as a data table writes it.
 pub type Order = Text
@@ -26,8 +26,8 @@ pub type Screen =
   | paused(Subject, Reason)
   | resting(Subject)
   | staring(Subject)
-  | matching(Patch)
-  | reviewing(Patch, FadeMs)
+  | matching(Trial)
+  | reviewing(Trial, FadeMs)
   | blooming(Scene)
 
 // The width of the stage's picture, and the least and most that it has been since a stare began.
@@ -105,9 +105,9 @@ spec fn is_called_off(session: Session) -> Bool {
 spec fn may_follow(was: Screen, age_ms: Int, next: Screen) -> Bool {
   match next {
     :staring(subject) => was == :resting(subject) and age_ms >= 8000
-    :matching(patch) => was == :staring(:patch(patch)) and age_ms >= 15_000
+    :matching(trial) => was == :staring(:trial(trial)) and age_ms >= 15_000
     :blooming(scene) => was == :staring(:landscape(scene)) and age_ms >= 20_000
-    :reviewing(patch, fade_ms) => was == :matching(patch) and fade_ms <= age_ms
+    :reviewing(trial, fade_ms) => was == :matching(trial) and fade_ms <= age_ms
     else => true
   }
 }
@@ -122,7 +122,7 @@ pub fn Screen.subject(self) -> Subject? {
   match self {
     :welcome | :studio(_, _, _) => none
     :paused(subject, _) | :resting(subject) | :staring(subject) => subject
-    :matching(patch) | :reviewing(patch, _) => :patch(patch)
+    :matching(trial) | :reviewing(trial, _) => :trial(trial)
     :blooming(scene) => :landscape(scene)
   }
 }
@@ -139,7 +139,7 @@ fn Screen.pause_for(self, reason: Reason) -> Screen? {
   is_spoiled = match reason {
     :away => self is :resting(_) | :staring(_) | :matching(_)
     :resized => self is :staring(_) | :matching(_)
-    :stalled => self is :staring(:patch(_)) | :matching(_)
+    :stalled => self is :staring(:trial(_)) | :matching(_)
   }
 
   if is_spoiled { :paused(try @subject(), reason) } else { none }
@@ -149,7 +149,7 @@ fn Screen.pause_for(self, reason: Reason) -> Screen? {
 pub fn Screen.duration_ms(self) -> Int? {
   match self {
     :resting(_) => rest_ms
-    :staring(:patch(_)) => patch_stare_ms
+    :staring(:trial(_)) => patch_stare_ms
     :staring(:landscape(_)) => landscape_stare_ms
     else => none
   }
@@ -158,7 +158,7 @@ pub fn Screen.duration_ms(self) -> Int? {
 fn Screen.successor(self) -> Screen? {
   match self {
     :resting(subject) => :staring(subject)
-    :staring(:patch(patch)) => :matching(patch)
+    :staring(:trial(trial)) => :matching(trial)
     :staring(:landscape(scene)) => :blooming(scene)
     else => none
   }
@@ -180,8 +180,8 @@ pub fn Session.advance(edit self, gap_ms: Size, saved: [Match]) {
   // A shape's stare or its ghost is called off once it's over a second behind.
   spec behind_ms = old @behind_ms + max(0, gap_ms - 255)
   spec queued = match (old @queued, old @screen) {
-    (none, :staring(:patch(patch)) | :matching(patch)) if behind_ms > 1000 =>
-      some(Screen.paused(:patch(patch), :stalled))
+    (none, :staring(:trial(trial)) | :matching(trial)) if behind_ms > 1000 =>
+      some(Screen.paused(:trial(trial), :stalled))
     else => old @queued
   }
 
@@ -196,7 +196,7 @@ pub fn Session.advance(edit self, gap_ms: Size, saved: [Match]) {
   claim if queued is none {
     step_of(self) == match old @screen {
       :resting(subject) if old @age_ms >= 8000 => put_up(:staring(subject), saved)
-      :staring(:patch(patch)) if old @age_ms >= 15_000 => put_up(:matching(patch), saved)
+      :staring(:trial(trial)) if old @age_ms >= 15_000 => put_up(:matching(trial), saved)
       :staring(:landscape(scene)) if old @age_ms >= 20_000 => put_up(:blooming(scene), saved)
       :welcome | :studio(_, _, _) if old @age_ms >= 500 and old @painted_for != saved =>
         put_up(old @screen, saved)
@@ -285,19 +285,19 @@ pub fn Session.nudge_swatch(edit self, a: F64, b: F64) {
 // A press can come at the end of a stall, before any frame has told of it.
 pub fn Session.mark_fade(edit self, since_frame_ms: Size) {
   claim @queued == match (old @queued, @screen) {
-    (none, :matching(patch)) if @age_ms >= 500 => if @behind_ms + since_frame_ms > 1000 {
-      some(Screen.paused(:patch(patch), :stalled))
+    (none, :matching(trial)) if @age_ms >= 500 => if @behind_ms + since_frame_ms > 1000 {
+      some(Screen.paused(:trial(trial), :stalled))
     } else {
-      some(Screen.reviewing(patch, @age_ms))
+      some(Screen.reviewing(trial, @age_ms))
     }
     else => old @queued
   }
 
-  if @is_listening() and @screen is :matching(patch) {
+  if @is_listening() and @screen is :matching(trial) {
     if @is_late_with(since_frame_ms) {
       @interrupt(:stalled)
     } else {
-      @queued = :reviewing(patch, @age_ms)
+      @queued = :reviewing(trial, @age_ms)
     }
   }
 }
@@ -312,8 +312,8 @@ pub fn Session.interrupt(edit self, reason: Reason) {
     (none, :resting(subject), :away) | (none, :staring(subject), :away | :resized) =>
       some(Screen.paused(subject, reason))
     (some(:resting(subject)), _, :away) => some(Screen.paused(subject, reason))
-    (none, :staring(:patch(patch)) | :matching(patch), _) =>
-      some(Screen.paused(:patch(patch), reason))
+    (none, :staring(:trial(trial)) | :matching(trial), _) =>
+      some(Screen.paused(:trial(trial), reason))
     else => old @queued
   }
 
@@ -332,7 +332,7 @@ pub fn Session.resize(edit self, width: Size) {
   spec is_near = old @widths.most * 95 <= width * 100 <= old @widths.least * 105
   claim @queued == match (old @queued, @screen) {
     (none, :staring(subject)) if not is_near => some(Screen.paused(subject, :resized))
-    (none, :matching(patch)) if not is_near => some(Screen.paused(:patch(patch), :resized))
+    (none, :matching(trial)) if not is_near => some(Screen.paused(:trial(trial), :resized))
     else => old @queued
   }
 
@@ -343,21 +343,31 @@ pub fn Session.resize(edit self, width: Size) {
 // The match to store. There's none once another screen has been asked for, so it's stored once.
 pub fn Session.finished_match(self) -> Match? {
   claim match @screen {
-    :reviewing(patch, fade_ms) if @queued is none and @age_ms >= 500 => result
-      == Match { stared_at: patch.color, ghost: @swatch.aim.on_field(), fade_ms }
+    :reviewing(trial, fade_ms) if @queued is none and @age_ms >= 500 => result == Match {
+      stared_at: trial.patch.color,
+      ghost: @swatch.aim.on_field(),
+      fade_ms,
+      is_vouched: false,
+      is_check: trial.check is not none,
+    }
     else => result is none
   }
 
-  :reviewing(patch, fade_ms) = @screen else return none
+  :reviewing(trial, fade_ms) = @screen else return none
   if not @is_listening() { return none }
-  Match { stared_at: patch.color, ghost: @swatch.chosen(), fade_ms }
+  Match {
+    stared_at: trial.patch.color,
+    ghost: @swatch.chosen(),
+    fade_ms,
+    is_check: trial.check is not none,
+  }
 }
 
 // The claims' account of a ghost whose frames come after these gaps.
-fn ghost_after(patch: Patch, gaps: [Size], saved: [Match]) -> Session {
+fn ghost_after(trial: Trial, gaps: [Size], saved: [Match]) -> Session {
   claim keeps_time(result, gaps.sum())
 
-  var session = Session { screen: :matching(patch) }
+  var session = Session { screen: :matching(trial) }
   for at, gap_ms in gaps {
     invariant keeps_time(session, gaps[..at].sum())
 
@@ -381,9 +391,9 @@ spec fn marked(before: Session, since_frame_ms: Size) -> Session {
 }
 
 // However the frames come, a fade is recorded within a second of the clock's time, up to a minute.
-pub proof fn fades_are_timed(patch: Patch, gaps: [Size], since_frame_ms: Size, saved: [Match]) {
+pub proof fn fades_are_timed(trial: Trial, gaps: [Size], since_frame_ms: Size, saved: [Match]) {
   lasted_ms = min(gaps.sum() + since_frame_ms, 60_000)
-  claim if marked(ghost_after(patch, gaps, saved), since_frame_ms).queued
+  claim if marked(ghost_after(trial, gaps, saved), since_frame_ms).queued
       is some(:reviewing(_, fade_ms)) {
     lasted_ms - 1000 <= fade_ms <= lasted_ms
   }

@@ -1,7 +1,7 @@
 import ./color { Rgb }
 
-const coral = trials.patches[0]
-const green = trials.patches[1]
+const coral = Trial { patch: trials.patches[0] }
+const green = Trial { patch: trials.patches[1] }
 
 // Frames come every 100 ms here, and a change of screen takes one of its own.
 fn run(edit session: Session, ms: Int) {
@@ -9,24 +9,24 @@ fn run(edit session: Session, ms: Int) {
 }
 
 fn matching_coral() -> Session {
-  var session = Session(:resting(:patch(coral)), [])
+  var session = Session(:resting(:trial(coral)), [])
   run(edit session, 23_200)
   session
 }
 
 test "a trial is a rest, a stare, and then a match" {
-  var session = Session(:resting(:patch(coral)), [])
+  var session = Session(:resting(:trial(coral)), [])
   run(edit session, 8000)
-  expect session.screen == :resting(:patch(coral))
+  expect session.screen == :resting(:trial(coral))
   run(edit session, 15_100)
-  expect session.screen == :staring(:patch(coral))
+  expect session.screen == :staring(:trial(coral))
   run(edit session, 4300)
   expect session.screen == :matching(coral)
   session.nudge_swatch(-40.0, 0.0)
   session.mark_fade(0)
   run(edit session, 600)
   expect session.finished_match()
-    == Match { stared_at: coral.color, ghost: color.hex(0x93b7af), fade_ms: 4200 }
+    == Match { stared_at: coral.patch.color, ghost: color.hex(0x93b7af), fade_ms: 4200 }
 }
 
 test "a landscape is stared at for 20 seconds, and then stays gray" {
@@ -46,7 +46,7 @@ test "a ghost that's never marked waits, and counts as lasting a minute" {
 }
 
 test "an interrupted rest or stare is paused, whatever its subject and however far it had got" {
-  subject = each(Subject.patch(coral), Subject.landscape(Scene {}))
+  subject = each(Subject.trial(coral), Subject.landscape(Scene {}))
   var session = Session(:resting(subject), [])
   run(edit session, each(0, 4000, 8000, 8100, 15_000, 23_100))
   session.interrupt(:away)
@@ -58,7 +58,7 @@ test "an interrupted match has to be started again" {
   var session = matching_coral()
   session.interrupt(:away)
   run(edit session, 30_000)
-  expect session.screen == :paused(:patch(coral), :away)
+  expect session.screen == :paused(:trial(coral), :away)
 }
 
 test "an interruption doesn't lose a fade that has been marked" {
@@ -78,13 +78,13 @@ type Move = wait(u8) | begin_coral | begin_green | leave | mark | interrupt | re
 test "whatever is pressed, screens are steady and a match is of the last color shown" (
   moves: List<Move>,
 ) {
-  var session = Session(:resting(:patch(coral)), [])
+  var session = Session(:resting(:trial(coral)), [])
   var shown = copy session.screen, shown_ms = 0, last_color: Rgb? = none
   for move in moves {
     match move {
       :wait(_) => {}
-      :begin_coral => session.go(:resting(:patch(coral)))
-      :begin_green => session.go(:resting(:patch(green)))
+      :begin_coral => session.go(:resting(:trial(coral)))
+      :begin_green => session.go(:resting(:trial(green)))
       :leave => session.go(:welcome)
       :mark => session.mark_fade(0)
       :interrupt => session.interrupt(:away)
@@ -96,9 +96,9 @@ test "whatever is pressed, screens are steady and a match is of the last color s
       shown_ms += 200
       if session.screen == shown { continue }
       expect shown_ms >= 500
-      if session.screen is :staring(:patch(patch)) {
+      if session.screen is :staring(:trial(trial)) {
         expect shown is :resting(_) and shown_ms >= 8000
-        last_color = patch.color
+        last_color = trial.patch.color
       }
 
       (shown, shown_ms) = (session.screen, 0)
@@ -106,4 +106,16 @@ test "whatever is pressed, screens are steady and a match is of the last color s
 
     if session.finished_match() is some(made) { expect made.stared_at == last_color }
   }
+}
+
+test "a check keeps its run through a pause, and its match is marked as a check" {
+  check = Trial { ..coral, check: trials.Check { number: 2, later: [green.patch] } }
+  var session = Session(:resting(:trial(check)), [])
+  run(edit session, 24_000)
+  var interrupted = copy session
+  interrupted.interrupt(each(Reason.away, Reason.resized, Reason.stalled))
+  expect interrupted.upcoming() is :paused(subject, _) and subject == :trial(check)
+  session.mark_fade(0)
+  run(edit session, 600)
+  expect session.finished_match() is some(made) and made.is_check and not made.is_vouched
 }

@@ -3,7 +3,7 @@ import browser
 import ./notebook
 import ./scene { Look, Scene }
 import ./session { Order, Screen, Session, Subject }
-import ./trials { Patch }
+import ./trials { Trial }
 import ./verdicts
 import ./wake_lock
 
@@ -92,7 +92,9 @@ task notice_other_window {
 
 pub fn begin(subject: Subject) { @session.go(:resting(subject)) }
 
-pub fn begin_next_trial() { begin(:patch(trials.next_patch(notebook.matches))) }
+pub fn begin_next_trial() {
+  begin(:trial(Trial { patch: trials.next_patch(notebook.matches) }))
+}
 
 pub fn show_welcome() { @session.go(:welcome) }
 
@@ -113,7 +115,7 @@ pub fn rearrange() {
 
 // Leaves the stage.
 pub fn leave() {
-  has_nothing_to_show = notebook.matches.is_empty() and @screen.subject() is some(:patch(_))
+  has_nothing_to_show = notebook.matches.is_empty() and @screen.subject() is some(:trial(_))
   if has_nothing_to_show { show_welcome() } else { show_studio(@scene, :painted) }
 }
 
@@ -127,19 +129,19 @@ pub fn nudge_swatch(a: F64, b: F64) { @session.nudge_swatch(a, b) }
 pub fn proceed() {
   match @screen {
     :matching(_) => @session.mark_fade(since_last_frame(window.performance.now()))
-    :reviewing(_, _) => keep_match()
+    :reviewing(trial, _) => keep_match(trial)
     :paused(subject, _) => begin(subject)
     :blooming(seen) if @has_bloomed => show_studio(seen, :predicted)
     else => {}
   }
 }
 
-fn keep_match() {
+fn keep_match(trial: Trial) {
   made = @session.finished_match() else return
   notebook.add(made)
-  if trials.made_this_round(notebook.matches) == 0 { leave() } else { begin_next_trial() }
+  if trial.next(notebook.matches) is some(next) { begin(:trial(next)) } else { leave() }
 }
 
-pub fn redo(patch: Patch) {
-  if @session.is_listening() { begin(:patch(patch)) }
+pub fn redo(trial: Trial) {
+  if @session.is_listening() { begin(:trial(trial)) }
 }

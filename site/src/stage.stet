@@ -121,8 +121,9 @@ fn drag_swatch(from: Point, to: PointerEvent) {
 
 fn description_of(screen: Screen) -> Text {
   match screen {
-    :staring(:patch(patch)) => "{patch.name} {patch.shape.name}"
-    :matching(patch) | :reviewing(patch, _) => "An empty {patch.shape.name}, beside your swatch"
+    :staring(:trial(trial)) => "{trial.patch.name} {trial.patch.shape.name}"
+    :matching(trial) | :reviewing(trial, _) =>
+      "An empty {trial.patch.shape.name}, beside your swatch"
     :staring(:landscape(shown)) => "{shown.place.title}, painted"
     :blooming(shown) => "{shown.place.title}, gray"
     else => "Plain gray"

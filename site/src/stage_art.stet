@@ -5,7 +5,7 @@ import ./eyes { FadeMs, Match }
 import ./landscape { Landscape }
 import ./session { Screen }
 import ./trial_art
-import ./trials { Patch }
+import ./trials { Trial }
 import ./verdicts { learned_eyes }
 
 pub fn draw(screen: Screen, swatch: Rgb, matches: [Match]) -> Drawing {
@@ -13,8 +13,8 @@ pub fn draw(screen: Screen, swatch: Rgb, matches: [Match]) -> Drawing {
     // Nothing is drawn over the gray of a rest.
     :resting(_) | :paused(_, _) | :welcome | :studio(_, _, _) => result.marks.is_empty()
     // All that's stared at is the color that its match will be stored with.
-    :staring(:patch(patch)) =>
-      result.marks is [shape] and shape.fill == patch.color and shape.line is none
+    :staring(:trial(trial)) =>
+      result.marks is [shape] and shape.fill == trial.patch.color and shape.line is none
     // The ghost's place is left gray, and the only color is the swatch's.
     :matching(_) | :reviewing(_, _) =>
       result.marks is [ghost, sample] and ghost.fill == color.neutral and sample.fill == swatch
@@ -24,8 +24,8 @@ pub fn draw(screen: Screen, swatch: Rgb, matches: [Match]) -> Drawing {
   }
 
   match screen {
-    :staring(:patch(patch)) => trial_art.stare(patch)
-    :matching(patch) | :reviewing(patch, _) => trial_art.comparison(patch.shape, swatch)
+    :staring(:trial(trial)) => trial_art.stare(trial.patch)
+    :matching(trial) | :reviewing(trial, _) => trial_art.comparison(trial.patch.shape, swatch)
     :staring(:landscape(shown)) => Landscape(shown, learned_eyes(matches)).drawing(:painted)
     :blooming(shown) => Landscape(shown, learned_eyes(matches)).drawing(:gray)
     else => trial_art.blank()
@@ -33,8 +33,8 @@ pub fn draw(screen: Screen, swatch: Rgb, matches: [Match]) -> Drawing {
 }
 
 // The outline in which a ghost is matched lies exactly where its color was.
-pub proof fn outlines_the_stare(patch: Patch, fade_ms: FadeMs, swatch: Rgb, matches: [Match]) {
-  stared_at = draw(:staring(:patch(patch)), swatch, matches).marks[0].path
-  claim draw(:matching(patch), swatch, matches).marks[0].path == stared_at
-  claim draw(:reviewing(patch, fade_ms), swatch, matches).marks[0].path == stared_at
+pub proof fn outlines_the_stare(trial: Trial, fade_ms: FadeMs, swatch: Rgb, matches: [Match]) {
+  stared_at = draw(:staring(:trial(trial)), swatch, matches).marks[0].path
+  claim draw(:matching(trial), swatch, matches).marks[0].path == stared_at
+  claim draw(:reviewing(trial, fade_ms), swatch, matches).marks[0].path == stared_at
 }
