@@ -3,7 +3,8 @@ import test_tabs { BrowserTab, css, in_row, open_tab, wait }
 import ./color { Rgb }
 import ./eyes { Match }
 import ./helpers {
-  color_in, heading, larch, odd_rows, open_page, reach, saved_matches, slip, with_ghost,
+  color_in, heading, larch, odd_rows, offered_check, open_page, reach, saved_matches, slip,
+  with_ghost,
 }
 
 with test_tabs
@@ -31,6 +32,7 @@ test "the slip is left out of the paints and the usual fade, and the page says s
   tab = open_page(matches: slip)
   expect tab.is_visible(one_left_out) and larch(tab) == "#8ea9ff"
   expect odd_rows(tab) == [doubtful_blue] and tab.count(css(".title")) == 6
+  expect offered_check(tab) == "Check 1 doubtful color"
   expect_peace(tab, 6s)
 }
 
@@ -47,6 +49,7 @@ test "the slip is left out of five matches, but not of four" {
   tab = open_page(matches: slip[..size])
   expect larch(tab) == paint and tab.has_text(css("aside"), basis)
   expect odd_rows(tab) == List.filled(size - 4, Text(doubtful_blue))
+  expect (offered_check(tab) is none) == (size == 4)
 }
 
 fn paints_table(tab: BrowserTab) -> List<Text> {
@@ -93,6 +96,7 @@ test "if no match counts, the page paints for typical eyes, and says why" {
   ]
 
   expect tab.texts(css(".verdict")) == List.filled(6, Text("Doubtful"))
+  expect offered_check(tab) == "Check 6 doubtful colors"
   expect_peace(tab, 8s)
 }
 
@@ -122,7 +126,7 @@ fn click_and_wait(tab: BrowserTab, target: Str) {
 fn expect_trusted(tab: BrowserTab) {
   expect odd_rows(tab) == [trusted_blue] and larch(tab) == "#b59aff"
   expect tab.is_visible("These colors were mixed from 6 matches of yours.")
-  expect saved_matches(tab) == vouched_slip
+  expect saved_matches(tab) == vouched_slip and offered_check(tab) is none
 }
 
 test "a match that's vouched for counts, through sorting, a reload, Remove and Undo" {
@@ -141,6 +145,7 @@ test "a match that's vouched for counts, through sorting, a reload, Remove and U
   click_and_wait(tab, "Leave it out")
   expect odd_rows(tab) == [doubtful_blue] and larch(tab) == "#8ea9ff"
   expect tab.is_visible(one_left_out) and saved_matches(tab) == slip
+  expect offered_check(tab) == "Check 1 doubtful color"
 }
 
 test "the viewer's word waits while its match isn't odd" {

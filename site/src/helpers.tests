@@ -90,6 +90,10 @@ pub fn larch(tab: BrowserTab) -> Text { tab.texts(in_row("Larch", css(".sample")
 // The name, the word and any offer of each match that's marked as odd.
 pub fn odd_rows(tab: BrowserTab) -> List<Text> { tab.texts(css(".title:has(.verdict)")) }
 
+pub fn offered_check(tab: BrowserTab) -> Text? {
+  tab.texts(css("aside button")).first_where(it => it.starts_with("Check"))
+}
+
 // The top left corner of a landscape is always its highest sky.
 pub fn sky_color(tab: BrowserTab) -> Rgb {
   color_in(tab, css(":is(.field, .easel) canvas:last-of-type"), 0.01, 0.01)

@@ -96,6 +96,10 @@ pub fn begin_next_trial() {
   begin(:trial(Trial { patch: trials.next_patch(notebook.matches) }))
 }
 
+pub fn begin_checks() {
+  if trials.first_check(notebook.matches) is some(first) { begin(:trial(first)) }
+}
+
 pub fn show_welcome() { @session.go(:welcome) }
 
 pub fn show_studio(chosen: Scene, chosen_look: Look) {

@@ -75,8 +75,12 @@ fn press(event: KeyEvent) {
 }
 
 fn progress() -> Text {
-  if sitting.screen.subject() is some(:landscape(shown)) { return shown.place.title }
-  "Ghost {trials.made_this_round(notebook.matches) + 1} of {trials.round_size}"
+  match sitting.screen.subject() {
+    some(:landscape(shown)) => shown.place.title
+    some(:trial(trial)) if trial.check is some(check) =>
+      "Check {check.number} of {check.number + check.later.size}"
+    else => "Ghost {trials.made_this_round(notebook.matches) + 1} of {trials.round_size}"
+  }
 }
 
 // The field works like a trackpad, so the swatch can be adjusted without a glance at the pad. Each

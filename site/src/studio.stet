@@ -51,6 +51,7 @@ pub view Studio(shown: Scene, look: Look, order: Order) {
 
 view Controls(on.save) {
   live used = verdicts.counted(sitting.painted_for).size
+  live to_check = trials.patches_to_check(sitting.painted_for).size
 
   <aside>
     <div class="offer">
@@ -62,6 +63,11 @@ view Controls(on.save) {
         <Icon name={icons.eye}/>"Watch it bloom"
       </button>
       <button class="large" on.click={sitting.begin_next_trial()}>{invitation()}</button>
+      if @to_check > 0 {
+        <button class="large" on.click={sitting.begin_checks()}>
+          "Check {@to_check.with_noun("doubtful color", "doubtful colors")}"
+        </button>
+      }
     </div>
     <div class="places" role="group" aria-label="Landscape">
       for place in Place.all { <PlaceButton place={place}/> }
