@@ -153,3 +153,17 @@ test "starting and stopping checks in a hurry changes the screen at most twice a
     () => (heading(tab), tab.texts(css(".progress"))),
   )
 }
+
+test "a ghost's advice speaks of arrow keys, except on a touch screen" {
+  set_time_limit(120s)
+  (has_touch, advice) = each(
+    (true, "Eyes on the dot. Drag over the shapes."),
+    (false, "Eyes on the dot. Drag over the shapes, or use arrow keys."),
+  )
+
+  tab = open_page(matches: slip, has_touch: has_touch)
+  tab.resize(390, 800)
+  tab.click(each(check_one, "Match 6 more ghosts"))
+  reach(tab, "Match the ghost")
+  expect tab.texts(css(".advice")) == [advice]
+}

@@ -46,6 +46,13 @@ kbd {
   }
 }
 
+/* Some phones say that they can hover. */
+@media (hover: none), (pointer: coarse) {
+  .keys {
+    display: none;
+  }
+}
+
 @media (max-width: 40rem), (max-height: 32rem) {
   footer {
     --pad-size: min(9rem, 28vh);

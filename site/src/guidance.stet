@@ -14,7 +14,11 @@ pub view Guidance() {
     <div class="controls">
       <div role="status">
         <h1>{@words.0}</h1>
-        <p class.advice={sitting.screen is not :paused(_, _)}>{@words.1}</p>
+        <p class.advice={sitting.screen is not :paused(_, _)}>
+          {@words.1}
+          // The ghost's advice ends here, where a touch screen can leave out the keys.
+          if sitting.screen is :matching(_) { <span class="keys">", or use arrow keys"</span> "." }
+        </p>
       </div>
       <div class="row"><Buttons/></div>
     </div>
@@ -33,7 +37,7 @@ fn words_for(screen: Screen) -> (Text, Text) {
     )
     :resting(_) => ("Rest your eyes", "When the ring runs out, hold your gaze on the dot.")
     :staring(_) => ("Keep your eyes on the dot", "Blink if you need to, but don't look away.")
-    :matching(_) => ("Match the ghost", "Eyes on the dot. Drag over the shapes, or use arrow keys.")
+    :matching(_) => ("Match the ghost", "Eyes on the dot. Drag over the shapes")
     :reviewing(_, fade_ms) =>
       ("It lasted {eyes.in_seconds(fade_ms)}", "You can still adjust the swatch from memory.")
     :paused(_, reason) => ("Paused", "{cause(reason)}, so this one will start again from its rest.")
