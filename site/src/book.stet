@@ -34,6 +34,21 @@ pub fn Notebook.remove(edit self, unwanted: Match) -> Removal? {
 
 // Gives the viewer's word for a match, or takes it back.
 pub fn Notebook.set_vouched(edit self, shown: Match, is_vouched: Bool) {
+  // No match is lost or moved, and each keeps its colors and its time.
+  claim @matches.size == old @matches.size
+  claim every i, stored in old @matches { is_same_but_for_word(stored, @matches[i]) }
+
+  // The word goes to that very match, and to no other.
+  claim if is_gone(old @matches, shown) {
+    @matches == old @matches
+  } else {
+    any i, stored in old @matches {
+      is_meant(old @matches, shown, stored)
+        and @matches[i].is_vouched == is_vouched
+        and (every j, other in old @matches { j == i or @matches[j] == other })
+    }
+  }
+
   position = @position_of(shown) else return
   @matches[position].is_vouched = is_vouched
 }

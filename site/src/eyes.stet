@@ -74,6 +74,8 @@ pub type UsualGhost { along: F64, across: F64 }
 
 // Gives none if fewer than five matches teach anything, which is too few to say what's usual.
 pub fn usual_ghost(matches: [Match]) -> UsualGhost? {
+  claim (result is none) == (matches.count(it => it.stared_at.tint() != color.no_tint) < 5)
+
   lessons = matches.filter_map(lesson_from)
   if lessons.size < 5 { return none }
   UsualGhost {

@@ -43,14 +43,30 @@ pub fn made_this_round(matches: [Match]) -> Int {
   matches.count(it => not it.is_check) % round_size
 }
 
+// A kept match moves its round on by one, unless it's a check.
+pub proof fn checks_are_in_no_round(before: [Match], made: Match, after: [Match]) {
+  claim if after == before + [made] {
+    made_this_round(after) == (made_this_round(before) + (if made.is_check { 0 } else { 1 })) % 6
+  }
+}
+
 // The patches that have matches but none that counts, in the order of their oldest matches.
 pub fn patches_to_check(matches: [Match]) -> List<Patch> {
+  claim every patch in patches {
+    result.has(patch)
+      == (is_matched(patch, matches) and not is_matched(patch, verdicts.counted(matches)))
+  }
+
   counted = verdicts.counted(matches)
   patches
     .filter(
       patch => oldest_match(patch, matches) is not none and oldest_match(patch, counted) is none
     )
     .sorted_by(patch => oldest_match(patch, matches) else panic("it has no match"))
+}
+
+spec fn is_matched(patch: Patch, matches: [Match]) -> Bool {
+  any matched in matches { matched.stared_at == patch.color }
 }
 
 fn oldest_match(patch: Patch, matches: [Match]) -> Size? {
@@ -66,6 +82,18 @@ fn check_from(remaining: [Patch], number: Int) -> Trial? {
 
 // What follows once this trial's match has been saved, unless that ended its round or its run.
 pub fn Trial.next(self, matches: [Match]) -> Trial? {
+  // Whatever has been saved, a run goes on with the colors that it has left, and then ends.
+  claim if @check is some(check) {
+    match result {
+      none => check.later.is_empty()
+      some(next) => next.check is some(rest)
+        and rest.number == check.number + 1
+        and [next.patch] + rest.later == check.later
+    }
+  }
+
+  claim if @check is none and result is some(next) { next.check is none }
+
   if @check is some(check) { return check_from(check.later, check.number + 1) }
   if made_this_round(matches) == 0 { return none }
   Trial { patch: next_patch(matches) }
