@@ -1,0 +1,29 @@
+#!/usr/bin/env python3
+"""Checks that one slip is found, and can be vouched for, in a notebook that nearly fills storage."""
+import chromium
+
+NOTEBOOK = """
+const rgb = color => ({red: color >> 16, green: color >> 8 & 255, blue: color & 255})
+const match = (color, ghost) => ({stared_at: rgb(color), ghost: rgb(ghost), fade_ms: 5000})
+const good = [match(0xff8386, 0x79bbbf), match(0x5ecb43, 0xc89cd2), match(0xe1a102, 0x94afdb)]
+const matches = [...Array.from({length: 35000}, (_, i) => good[i % 3]), match(0x7daeff, 0xd999ac)]
+localStorage.notebook = JSON.stringify({matches})
+"""
+
+with chromium.tabs() as open_tab:
+    tab = open_tab(NOTEBOOK)
+    tab.reach("Painted for your eyes")
+    words = tab.run("document.querySelector('aside').textContent")["value"]
+    assert "35,000 matches of yours. 1 match was left out" in words, words
+    assert "Check 1 doubtful color" in words, words
+
+    # Only the rows in view are drawn, and the slip's is the last.
+    while not tab.run("document.querySelector('.verdict') !== null")["value"]:
+        tab.run("document.querySelector('#paints').scrollIntoView({block: 'end'})")
+        tab.wait(1)
+
+    tab.click("Use it anyway")
+    tab.wait(1)
+    words = tab.run("document.querySelector('aside').textContent")["value"]
+    assert "35,001 matches of yours." in words and "Check" not in words, words
+    assert tab.run("JSON.parse(localStorage.notebook).matches.at(-1).is_vouched")["value"]
