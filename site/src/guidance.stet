@@ -44,6 +44,7 @@ fn words_for(screen: Screen) -> (Text, Text) {
     :blooming(_) if sitting.has_bloomed =>
       ("There's no color in this picture", "Any that you saw was your own.")
     :blooming(_) => ("Keep looking at the dot", "")
+    :topping_up(_) => ("Keep your eyes on the dot", "")
     :welcome | :studio(_, _, _) => ("", "")
   }
 }

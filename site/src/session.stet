@@ -20,6 +20,9 @@ pub type Order = Text
 // Why a step was spoiled.
 pub type Reason = away | resized | stalled
 
+// A way of holding a landscape, to bring its paint back. A pointer is a finger or the mouse.
+pub type Hold = arrow | pointer(id: Int)
+
 pub type Screen =
   | welcome
   | studio(Scene, Look, Order)
@@ -29,14 +32,15 @@ pub type Screen =
   | matching(Trial)
   | reviewing(Trial, FadeMs)
   | blooming(Scene)
+  | topping_up(Scene)
 
 // The width of the stage's picture, and the least and most that it has been since a stare began.
 data Widths { now: Size = 0, least: Size = 0, most: Size = 0 }
 
-// `painted_for` is the saved matches as they were when the screen was put up, and `age_ms` is how
-// long ago that was, up to a minute. That leaves out `behind_ms`, which was lost in stalls.
-// `queued` is a screen that has been asked for, which comes as soon as this one has been steady for
-// long enough.
+// `painted_for` is the saved matches as they were when the screen was put up, or for a landscape
+// that has turned gray, when its stare was. `age_ms` is how long the screen has been up, to a
+// minute at most. That leaves out `behind_ms`, which was lost in stalls. `queued` is a screen that
+// has been asked for, which comes as soon as this one has been steady for long enough.
 pub type Session {
   pub readonly screen: Screen = :welcome,
   pub readonly painted_for: List<Match> = [],
@@ -45,6 +49,7 @@ pub type Session {
   pub readonly swatch: Swatch = Swatch(),
   behind_ms: Int = 0,
   widths: Widths = Widths {},
+  holds: Set<Hold> = Set(),
 }
   claim @behind_ms >= 0
   claim if @queued is some(next) { may_follow(@screen, @age_ms, next) }
@@ -94,7 +99,7 @@ pub type Session {
 
 // These screens count on what the eyes were doing just before.
 spec fn is_earned(screen: Screen) -> Bool {
-  screen is :staring(_) | :matching(_) | :reviewing(_, _) | :blooming(_)
+  screen is :staring(_) | :matching(_) | :reviewing(_, _) | :blooming(_) | :topping_up(_)
 }
 
 spec fn is_called_off(session: Session) -> Bool {
@@ -106,7 +111,9 @@ spec fn may_follow(was: Screen, age_ms: Int, next: Screen) -> Bool {
   match next {
     :staring(subject) => was == :resting(subject) and age_ms >= 8000
     :matching(trial) => was == :staring(:trial(trial)) and age_ms >= 15_000
-    :blooming(scene) => was == :staring(:landscape(scene)) and age_ms >= 20_000
+    :blooming(scene) =>
+      (was == :staring(:landscape(scene)) and age_ms >= 20_000) or was == :topping_up(scene)
+    :topping_up(scene) => was == :blooming(scene)
     :reviewing(trial, fade_ms) => was == :matching(trial) and fade_ms <= age_ms
     else => true
   }
@@ -123,7 +130,7 @@ pub fn Screen.subject(self) -> Subject? {
     :welcome | :studio(_, _, _) => none
     :paused(subject, _) | :resting(subject) | :staring(subject) => subject
     :matching(trial) | :reviewing(trial, _) => :trial(trial)
-    :blooming(scene) => :landscape(scene)
+    :blooming(scene) | :topping_up(scene) => :landscape(scene)
   }
 }
 
@@ -133,6 +140,9 @@ pub fn Screen.is_under_way(self) -> Bool {
 }
 
 pub fn Screen.has_swatch(self) -> Bool { self is :matching(_) | :reviewing(_, _) }
+
+// Whether it's a landscape whose stare is over.
+fn Screen.can_be_held(self) -> Bool { self is :blooming(_) | :topping_up(_) }
 
 // The pause that follows, if this spoils the screen.
 fn Screen.pause_for(self, reason: Reason) -> Screen? {
@@ -212,7 +222,12 @@ pub fn Session.advance(edit self, gap_ms: Size, saved: [Match]) {
   }
 
   if @due(saved) is some(next) {
-    self = Session { screen: next, painted_for: saved, swatch: @swatch, widths: @widths }
+    if not next.can_be_held() {
+      @painted_for = saved
+      @holds.clear()
+    }
+
+    (@screen, @age_ms, @behind_ms, @queued) = (next, 0, 0, none)
   } else {
     @age_ms = min(@age_ms + ms, eyes.longest_fade_ms)
     @behind_ms += gap_ms - ms
@@ -258,8 +273,11 @@ fn Session.due(self, saved: [Match]) -> Screen? {
   if @age_ms < steady_ms { return none }
   if @queued is some(next) { return next }
   if @needs_repaint(saved) { return @screen }
-  if @age_ms < (try @screen.duration_ms()) { return none }
-  @screen.successor()
+  match @screen {
+    :blooming(scene) if not @holds.is_empty() => :topping_up(scene)
+    :topping_up(scene) if @holds.is_empty() => :blooming(scene)
+    else => if @age_ms < (try @screen.duration_ms()) { none } else { @screen.successor() }
+  }
 }
 
 // Asks for a screen, in place of any that was asked for before.
@@ -281,6 +299,13 @@ pub fn Session.aim_swatch(edit self, a: F64, b: F64) {
 pub fn Session.nudge_swatch(edit self, a: F64, b: F64) {
   if @screen.has_swatch() { @swatch.nudge(a, b) }
 }
+
+// A hold that begins any earlier does nothing, so that a resting thumb can't cost the bloom.
+pub fn Session.hold(edit self, way: Hold) {
+  if @screen.can_be_held() { _ = @holds.add(way) }
+}
+
+pub fn Session.let_go(edit self, way: Hold) { _ = @holds.swap_remove(way) }
 
 // A press can come at the end of a stall, before any frame has told of it.
 pub fn Session.mark_fade(edit self, since_frame_ms: Size) {
@@ -323,6 +348,9 @@ pub fn Session.interrupt(edit self, reason: Reason) {
   claim if @screen is :matching(_) { is_called_off(self) or old @queued is some(:reviewing(_, _)) }
 
   if @upcoming().pause_for(reason) is some(pause) { @queued = pause }
+
+  // The page never hears of what's let go in another window.
+  if reason is :away { @holds.clear() }
 }
 
 // Takes the picture's new width. A ghost keeps the size of what was stared at, so it wouldn't fit

@@ -1,4 +1,5 @@
 import ./color { Rgb }
+import ./helpers
 
 const coral = Trial { patch: trials.patches[0] }
 const green = Trial { patch: trials.patches[1] }
@@ -118,4 +119,103 @@ test "a check keeps its run through a pause, and its match is marked as a check"
   session.mark_fade(0)
   run(edit session, 600)
   expect session.finished_match() is some(made) and made.is_check and not made.is_vouched
+}
+
+const lake_stare = Screen.staring(:landscape(Scene {}))
+const gray_lake = Screen.blooming(Scene {})
+const held_lake = Screen.topping_up(Scene {})
+
+// Its next frame turns it gray.
+fn end_of_stare() -> Session {
+  var session = Session(:resting(:landscape(Scene {})), [])
+  run(edit session, 28_100)
+  session
+}
+
+test "a quick tap gives half a second of paint, and none in the gray's own first half second" {
+  (gray_ms, tapped) = each((500, held_lake), (400, gray_lake))
+  var session = end_of_stare()
+  run(edit session, 100 + gray_ms)
+  session.hold(:arrow)
+  run(edit session, 100)
+  session.let_go(:arrow)
+  run(edit session, 500)
+  expect session.screen == tapped
+  run(edit session, 100)
+  expect session.screen == gray_lake
+}
+
+test "a hold that began in the stare's last frame does nothing" {
+  var session = end_of_stare()
+  session.hold(:pointer(1))
+  expect session.screen == lake_stare
+  run(edit session, 5000)
+  expect session.screen == gray_lake
+}
+
+test "a hold doesn't undo Stop or Watch again, or last into the next viewing" {
+  next = each(Screen.welcome, Screen.resting(:landscape(Scene {})))
+  var session = end_of_stare()
+  run(edit session, 1000)
+  session.hold(:arrow)
+  run(edit session, each(0, 100, 1000))
+  session.go(next)
+  session.let_go(:arrow)
+  session.hold(:pointer(1))
+  run(edit session, 600)
+  expect session.screen == next
+  session.go(:resting(:landscape(Scene {})))
+  run(edit session, 40_000)
+  expect session.screen == gray_lake
+}
+
+type Way = key | thumb | mouse
+type HandMove = press(Way) | lift(Way) | leave_window | turn_phone | save(Bool) | stay(Bool)
+
+fn hold_by(way: Way) -> Hold {
+  if way is :key { :arrow } else { :pointer(Int(way)) }
+}
+
+// This keeps its own clock, and its own list of what's held.
+test "a gray landscape follows the hand as closely as it can without flashing, in the same paints" (
+  moves: List<HandMove>,
+) {
+  var session = end_of_stare(), saved = List<Match>()
+  run(edit session, 100)
+  var hand = List<Way>(), shown = gray_lake, shown_ms = 0
+  for move in moves {
+    match move {
+      :press(way) => {
+        session.hold(hold_by(way))
+        hand.push(way)
+      }
+      :lift(way) => {
+        session.let_go(hold_by(way))
+        hand.retain(it => it != way)
+      }
+      :leave_window => {
+        session.interrupt(:away)
+        hand.clear()
+      }
+      :turn_phone => session.resize(300 + shown_ms)
+      :save(has_matches) => saved = if has_matches { helpers.slip } else { [] }
+      :stay(_) => {}
+    }
+
+    for _ in 0..(if move is :stay(is_long) {
+      if is_long { 10 } else { 3 }
+    } else {
+      1
+    }) {
+      session.advance(100, saved)
+      wanted = if hand.is_empty() { gray_lake } else { held_lake }
+      if wanted != shown and shown_ms >= 500 {
+        (shown, shown_ms) = (wanted, 0)
+      } else {
+        shown_ms += 100
+      }
+
+      expect session.screen == shown and session.painted_for.is_empty()
+    }
+  }
 }

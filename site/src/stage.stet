@@ -128,7 +128,7 @@ fn description_of(screen: Screen) -> Text {
     :staring(:trial(trial)) => "{trial.patch.name} {trial.patch.shape.name}"
     :matching(trial) | :reviewing(trial, _) =>
       "An empty {trial.patch.shape.name}, beside your swatch"
-    :staring(:landscape(shown)) => "{shown.place.title}, painted"
+    :staring(:landscape(shown)) | :topping_up(shown) => "{shown.place.title}, painted"
     :blooming(shown) => "{shown.place.title}, gray"
     else => "Plain gray"
   }

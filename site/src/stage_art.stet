@@ -18,7 +18,7 @@ pub fn draw(screen: Screen, swatch: Rgb, matches: [Match]) -> Drawing {
     // The ghost's place is left gray, and the only color is the swatch's.
     :matching(_) | :reviewing(_, _) =>
       result.marks is [ghost, sample] and ghost.fill == color.neutral and sample.fill == swatch
-    :staring(:landscape(shown)) =>
+    :staring(:landscape(shown)) | :topping_up(shown) =>
       identical(result, Landscape(shown, learned_eyes(matches)).drawing(:painted))
     :blooming(shown) => identical(result, Landscape(shown, learned_eyes(matches)).drawing(:gray))
   }
@@ -26,7 +26,7 @@ pub fn draw(screen: Screen, swatch: Rgb, matches: [Match]) -> Drawing {
   match screen {
     :staring(:trial(trial)) => trial_art.stare(trial.patch)
     :matching(trial) | :reviewing(trial, _) => trial_art.comparison(trial.patch.shape, swatch)
-    :staring(:landscape(shown)) => Landscape(shown, learned_eyes(matches)).drawing(:painted)
+    :staring(:landscape(shown)) | :topping_up(shown) => Landscape(shown, learned_eyes(matches)).drawing(:painted)
     :blooming(shown) => Landscape(shown, learned_eyes(matches)).drawing(:gray)
     else => trial_art.blank()
   }
