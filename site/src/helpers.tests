@@ -61,6 +61,12 @@ pub fn mark_fade(tab: BrowserTab) {
   wait(1s)
 }
 
+// Tab goes on past the page's last control, which takes the focus from it and leaves it showing.
+pub fn leave_window(tab: BrowserTab) {
+  tab.focus(css("main"))
+  for _ in 0..=tab.count(css("button")) { tab.press("tab") }
+}
+
 // The first matches of someone whose ghosts are 30 degrees past the opposite hue, and half as
 // strong as their colors. The first lasts 4 seconds, and each of the others a second longer.
 pub fn skewed_matches(count: Size) -> List<Match> {

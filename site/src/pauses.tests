@@ -1,6 +1,6 @@
 // What spoils a step of a trial or a viewing, and what doesn't.
 import test_tabs { BrowserTab, css, wait }
-import ./helpers { heading, mark_fade, open_page, reach, saved_matches }
+import ./helpers { heading, leave_window, mark_fade, open_page, reach, saved_matches }
 
 with test_tabs
 
@@ -192,12 +192,6 @@ test "a stall spoils no landscape, and no match that has been marked" {
   tab.set_frame_rate(1)
   wait(22s)
   expect heading(tab) == step
-}
-
-// Tab goes on past the page's last control, which takes the focus from it and leaves it showing.
-fn leave_window(tab: BrowserTab) {
-  tab.focus(css("main"))
-  for _ in 0..=tab.count(css("button")) { tab.press("tab") }
 }
 
 test "going to another window spoils just what going to another tab does" {

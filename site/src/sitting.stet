@@ -2,7 +2,7 @@
 import browser
 import ./notebook
 import ./scene { Look, Scene }
-import ./session { Order, Screen, Session, Subject }
+import ./session { Hold, Order, Screen, Session, Subject }
 import ./trials { Trial }
 import ./verdicts
 import ./wake_lock
@@ -32,8 +32,9 @@ pub live swatch_aim = @session.swatch.aim
 pub live swatch_color = @session.swatch.shown.on_field()
 pub live chosen_ghost = @session.swatch.chosen()
 
-// The gray landscape is left in peace for as long as this person's ghosts usually last.
-pub live bloom_ms = verdicts.learned_fade_ms(notebook.matches).clamp(4000, 15_000)
+// The gray landscape is left in peace for as long as this person's ghosts usually last. A viewing
+// keeps its matches, so that's just as long each time.
+pub live bloom_ms = verdicts.learned_fade_ms(@painted_for).clamp(4000, 15_000)
 pub live has_bloomed = @screen is :blooming(_) and @age_ms >= @bloom_ms
 
 // On other screens there's nothing to time, and the page takes no frames.
@@ -128,6 +129,10 @@ pub fn resize_picture(width: Size) { @session.resize(width) }
 pub fn aim_swatch(a: F64, b: F64) { @session.aim_swatch(a, b) }
 
 pub fn nudge_swatch(a: F64, b: F64) { @session.nudge_swatch(a, b) }
+
+pub fn hold(way: Hold) { @session.hold(way) }
+
+pub fn let_go(way: Hold) { @session.let_go(way) }
 
 // Takes the stage's next step.
 pub fn proceed() {

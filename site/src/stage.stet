@@ -23,6 +23,7 @@ pub view Stage() {
     tabindex="-1"
     autofocus
     on.keydown={press(event)}
+    on.keyup={if event.key == "ArrowDown" { sitting.let_go(:arrow) }}
   >
     <header>
       <p class="progress">{progress()}</p>
@@ -63,7 +64,12 @@ fn press(event: KeyEvent) {
     "ArrowLeft" => sitting.nudge_swatch(-key_step, 0.0)
     "ArrowRight" => sitting.nudge_swatch(key_step, 0.0)
     "ArrowUp" => sitting.nudge_swatch(0.0, key_step)
-    "ArrowDown" => sitting.nudge_swatch(0.0, -key_step)
+    "ArrowDown" => {
+      sitting.nudge_swatch(0.0, -key_step)
+
+      // A key that repeats may have been down since the stare.
+      if not event.repeat { sitting.hold(:arrow) }
+    }
     "Escape" => sitting.leave()
 
     // A button that has the focus takes Space for itself.

@@ -1,0 +1,191 @@
+// Holding a gray landscape, to bring its paint back.
+import test_tabs { BrowserTab, becomes_true, css, wait }
+import ./color { Rgb, hex }
+import ./helpers {
+  color_in, expect_steady, heading, leave_window, open_page, reach, save_matches, sky_color, slip,
+}
+
+with test_tabs
+
+const picture = css(".field canvas")
+const gray_sky = hex(0xb9b9b9)
+const slip_sky = hex(0xef972c)
+
+const staring = "Keep your eyes on the dot"
+const in_peace = "Keep looking at the dot"
+const no_color = "There's no color in this picture"
+
+// Loads the slip, and watches it bloom as far as this heading.
+fn watch_until(title: Str) -> BrowserTab {
+  tab = open_page(matches: slip)
+  tab.click("Watch it bloom")
+  reach(tab, title)
+  tab
+}
+
+fn expect_held(tab: BrowserTab, sky: Rgb = slip_sky) {
+  expect sky_color(tab) == sky and heading(tab) == staring
+  expect tab.count(css(".ring")) == 0 and tab.texts(css("button")) == ["Stop"]
+  expect tab.name_of(picture) == "Mountain lake, painted"
+}
+
+fn expect_gray(tab: BrowserTab) {
+  expect sky_color(tab) == gray_sky and heading(tab) == in_peace
+  expect tab.texts(css("button")) == ["Stop"]
+}
+
+// This is for just after letting go.
+fn expect_peace(tab: BrowserTab, peace: Duration) {
+  wait(400ms)
+  expect_gray(tab)
+  wait(peace - 1400ms)
+  expect_gray(tab)
+  wait(2s)
+  expect sky_color(tab) == gray_sky and heading(tab) == no_color
+  expect tab.is_visible("See the prediction") and tab.is_visible("Watch again")
+}
+
+fn hold_arrow(tab: BrowserTab, time: Duration) {
+  tab.key_down("down")
+  wait(time)
+}
+
+test "holding the down arrow brings the paint back, and letting go leaves the gray in peace again" {
+  set_time_limit(120s)
+  tab = open_page()
+  tab.click("Just show me")
+  reach(tab, "Painted for typical eyes")
+  tab.click("Watch it bloom")
+  reach(tab, staring)
+  expect sky_color(tab) == hex(0xf8910f) and tab.count(css(".ring")) == 1
+  reach(tab, no_color)
+  expect sky_color(tab) == gray_sky
+  hold_arrow(tab, 3s)
+  expect_held(tab, sky: hex(0xf8910f))
+  tab.press("space")
+  tab.key_repeat("down")
+  wait(1s)
+  expect_held(tab, sky: hex(0xf8910f))
+  tab.key_up("down")
+  expect_peace(tab, 8s)
+  tab.press("space")
+  reach(tab, "Painted for typical eyes")
+}
+
+test "a down arrow that's held from the stare does nothing, though it repeats" {
+  set_time_limit(120s)
+  tab = watch_until(staring)
+  wait(9400ms)
+  tab.key_down("down")
+  for step in 1..=24 {
+    wait(500ms)
+    tab.key_repeat("down")
+    if step < 20 { expect sky_color(tab) == slip_sky }
+    if step > 20 { expect_gray(tab) }
+  }
+
+  tab.key_up("down")
+  wait(2s)
+  expect_gray(tab)
+  hold_arrow(tab, 400ms)
+  expect_held(tab)
+}
+
+test "going to another window or tab lets go, and Escape during a hold gives the studio" {
+  set_time_limit(120s)
+  tab = watch_until(no_color)
+  hold_arrow(tab, 2s)
+
+  // The arrow stays down here, since the page would never hear of its release.
+  if each(false, true) {
+    leave_window(tab)
+    wait(2s)
+    tab.focus(css("main"))
+  } else {
+    tab.hide()
+    wait(2s)
+    tab.show()
+  }
+
+  tab.key_repeat("down")
+  wait(400ms)
+  expect_gray(tab)
+  tab.key_up("down")
+  hold_arrow(tab, 2s)
+  expect_held(tab)
+  tab.press("escape")
+  reach(tab, "Painted for your eyes")
+  tab.key_up("down")
+
+  tab.click("Watch it bloom")
+  wait(7900ms)
+  expect heading(tab) == "Rest your eyes"
+  wait(20s)
+  expect heading(tab) == staring and tab.count(css(".ring")) == 1
+  wait(3s)
+  expect_gray(tab)
+}
+
+test "Stop works in a hold's first half second, even if the hold ends meanwhile" {
+  tab = watch_until(in_peace)
+  tab.key_down("down")
+  expect becomes_true(400ms, () => heading(tab) == staring)
+  tab.click("Stop")
+  tab.key_up("down")
+  wait(1s)
+  expect heading(tab) == "Painted for your eyes"
+}
+
+test "the arrow is let go with Control down, or after its hold took the focused button away" {
+  tab = watch_until(no_color)
+  tab.focus("Watch again")
+  hold_arrow(tab, 1s)
+  expect_held(tab)
+  tab.key_down("ctrl")
+  tab.key_up("down")
+  wait(400ms)
+  expect_gray(tab)
+}
+
+fn colors_of_picture(tab: BrowserTab) -> List<Rgb?> {
+  List.filled_by(12, i => color_in(tab, picture, F64(i + 1) / 13.0, F64(i * 5 % 12 + 1) / 13.0))
+}
+
+test "whenever another tab removes the matches, a hold gives the same picture and the same peace" {
+  set_time_limit(120s)
+  tab = open_page(matches: slip)
+  tab.click("Rearrange")
+  tab.click("Watch it bloom")
+  reach(tab, staring)
+  stared_at = colors_of_picture(tab)
+  reach(tab, each(staring, no_color))
+  save_matches(tab, [])
+  reach(tab, no_color)
+  hold_arrow(tab, 2s)
+  expect_held(tab)
+  expect colors_of_picture(tab) == stared_at
+  tab.key_up("down")
+  expect_peace(tab, 6s)
+
+  // The next viewing is for the matches as they are now.
+  tab.click("Watch again")
+  reach(tab, staring)
+  expect sky_color(tab) == hex(0xf8910f)
+}
+
+test "drumming on the arrow changes the picture at most twice a second" {
+  set_time_limit(120s)
+  tab = watch_until(no_color)
+  expect_steady(
+    tab,
+    step => if step % 2 == 0 { tab.key_down("down") } else { tab.key_up("down") },
+    () => {
+      expect sky_color(tab) == if heading(tab) == staring { slip_sky } else { gray_sky }
+      sky_color(tab)
+    },
+    pokes: 24,
+  )
+
+  wait(500ms)
+  expect_gray(tab)
+}
