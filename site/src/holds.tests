@@ -1,8 +1,10 @@
 // Holding a gray landscape, to bring its paint back.
+import random
 import test_tabs { BrowserTab, becomes_true, css, wait }
 import ./color { Rgb, hex }
 import ./helpers {
-  color_in, expect_steady, heading, leave_window, open_page, reach, save_matches, sky_color, slip,
+  color_in, expect_steady, heading, leave_window, open_page, reach, save_matches, saved_matches,
+  sky_color, slip,
 }
 
 with test_tabs
@@ -188,4 +190,118 @@ test "drumming on the arrow changes the picture at most twice a second" {
 
   wait(500ms)
   expect_gray(tab)
+}
+
+fn hold_mouse(tab: BrowserTab, time: Duration) {
+  tab.point_at(picture, 100.0, 100.0)
+  tab.pointer_down()
+  wait(time)
+}
+
+test "the mouse holds the picture for longer than a stare, and again, and nothing is saved" {
+  set_time_limit(120s)
+  tab = watch_until(in_peace)
+  notebook = tab.stored(:local, "notebook")
+  wait(1400ms)
+  for seconds in [30, 2] {
+    hold_mouse(tab, 0s)
+    for _ in 0..seconds {
+      wait(1s)
+      expect_held(tab)
+    }
+
+    tab.pointer_up()
+    expect_peace(tab, 6s)
+  }
+
+  expect tab.stored(:local, "notebook") == notebook and saved_matches(tab) == slip
+}
+
+test "the picture stays painted until the arrow and the mouse are both let go, even off it" {
+  set_time_limit(120s)
+  tab = watch_until(no_color)
+  hold_arrow(tab, 2s)
+  hold_mouse(tab, 2s)
+  tab.key_up("down")
+  wait(2s)
+  expect_held(tab)
+  tab.point_at(css("footer"), 10.0, 60.0)
+  wait(1s)
+  expect_held(tab)
+  tab.pointer_up()
+  wait(400ms)
+  expect_gray(tab)
+}
+
+test "the dot is part of the picture, and the gray beside it isn't" {
+  tab = watch_until(no_color)
+  beside = tab.bounding_box(picture).x - 2.0
+  tab.point_at(css(".field"), beside, 100.0)
+  tab.pointer_down()
+  tab.point_at(picture, 100.0, 100.0)
+  wait(1s)
+  expect sky_color(tab) == gray_sky and heading(tab) == no_color
+  tab.pointer_up()
+  tab.hover(css(".dot"))
+  tab.pointer_down()
+  wait(1s)
+  expect_held(tab)
+}
+
+test "a finger that rests on the picture from the stare does nothing, even beside another hold" {
+  set_time_limit(120s)
+  tab = watch_until(staring)
+  wait(9400ms)
+  tab.finger_down(picture, 100.0, 100.0)
+  wait(9800ms)
+  expect sky_color(tab) == slip_sky
+  wait(600ms)
+  expect_gray(tab)
+  tab.finger_move(picture, 120.0, 110.0)
+  wait(1600ms)
+  expect_gray(tab)
+  tab.finger_down(picture, 300.0, 100.0, finger: 2)
+  wait(1s)
+  expect_held(tab)
+  tab.finger_up(finger: 2)
+  wait(1s)
+  expect_gray(tab)
+  tab.finger_up()
+  wait(2s)
+  expect_gray(tab)
+  tab.finger_down(picture, 100.0, 100.0)
+  wait(400ms)
+  expect_held(tab)
+}
+
+test "a touch that's interrupted lets go, and turning the phone doesn't" {
+  tab = watch_until(in_peace)
+  tab.finger_down(picture, 100.0, 100.0)
+  wait(1s)
+  tab.resize(390, 800)
+  wait(1s)
+  expect_held(tab)
+  tab.cancel_touch()
+  expect_peace(tab, 6s)
+}
+
+// Way 0 is the arrow, and the others are fingers. This keeps its own list of those that are down.
+test "in any mix of fingers and the arrow, the picture is painted just while one is down" {
+  set_time_limit(120s)
+  var chance = random.new(each(1, 2))
+  tab = watch_until(no_color)
+  var down = Set<Int>()
+  for _ in 0..24 {
+    way = chance.below(3)
+    match (way, down.has(way)) {
+      (0, false) => tab.key_down("down")
+      (0, true) => tab.key_up("down")
+      (_, false) => tab.finger_down(picture, 200.0 * F64(way), 100.0, finger: way)
+      (_, true) => tab.finger_up(finger: way)
+    }
+
+    if not down.add(way) { _ = down.swap_remove(way) }
+    wait(1s)
+    if down.is_empty() { expect_gray(tab) } else { expect_held(tab) }
+  }
 }

@@ -1,6 +1,7 @@
 // The gray screen on which all the staring is done. Its dot stays in one place throughout.
 import icons { Icon }
 import notices { Notices }
+import page
 import ./canvas { Canvas }
 import ./color
 import ./guidance { Guidance }
@@ -108,13 +109,22 @@ view Field() {
     @held[event.id] = (event.x, event.y)
   }
 
+  fn lift(event: PointerEvent) {
+    _ = @held.swap_remove(event.id)
+    sitting.let_go(:pointer(event.id))
+  }
+
   <div
     class="field"
     class.adjusting={sitting.is_adjusting}
-    on.pointerdown={if event.button == 0 { @held[event.id] = (event.x, event.y) }}
+    on.pointerdown={
+      if event.button != 0 { return }
+      @held[event.id] = (event.x, event.y)
+      hold_picture(event)
+    }
     on.pointermove={drag(event)}
-    on.pointerup={_ = @held.swap_remove(event.id)}
-    on.pointercancel={_ = @held.swap_remove(event.id)}
+    on.pointerup={lift(event)}
+    on.pointercancel={lift(event)}
   >
     <Canvas
       drawing={@drawing}
@@ -127,6 +137,13 @@ view Field() {
 
 fn drag_swatch(from: Point, to: PointerEvent) {
   sitting.nudge_swatch((to.x - from.0) * drag_step, (from.1 - to.y) * drag_step)
+}
+
+// The field is larger than its picture.
+fn hold_picture(event: PointerEvent) {
+  box = page.rect(".field canvas") else return
+  (x, y) = (event.client_x - box.x, event.client_y - box.y)
+  if 0.0 <= x < box.width and 0.0 <= y < box.height { sitting.hold(:pointer(event.id)) }
 }
 
 fn description_of(screen: Screen) -> Text {
