@@ -144,6 +144,8 @@ pub fn Screen.has_swatch(self) -> Bool { self is :matching(_) | :reviewing(_, _)
 // Whether it's a landscape whose stare is over.
 fn Screen.can_be_held(self) -> Bool { self is :blooming(_) | :topping_up(_) }
 
+pub fn Screen.shows_landscape(self) -> Bool { self is :staring(:landscape(_)) or @can_be_held() }
+
 // The pause that follows, if this spoils the screen.
 fn Screen.pause_for(self, reason: Reason) -> Screen? {
   is_spoiled = match reason {

@@ -68,6 +68,10 @@ header {
 
 .viewing .field {
   --picture-width: min(100cqw, 150cqh, 75rem);
+
+  /* An iPhone's long press goes by these, and sends no event that could be refused. */
+  -webkit-touch-callout: none;
+  -webkit-user-select: none;
 }
 
 /* In a small picture it shrinks, to stay between the shapes. */

@@ -1,4 +1,5 @@
 // The gray screen on which all the staring is done. Its dot stays in one place throughout.
+import browser
 import icons { Icon }
 import notices { Notices }
 import page
@@ -122,9 +123,13 @@ view Field() {
       @held[event.id] = (event.x, event.y)
       hold_picture(event)
     }
-    on.pointermove={drag(event)}
+    on.pointermove={
+      drag(event)
+      if event.button == 0 and not event.touch { follow_main_button(event) }
+    }
     on.pointerup={lift(event)}
     on.pointercancel={lift(event)}
+    on.contextmenu={if sitting.screen.shows_landscape() { event.prevent_default() }}
   >
     <Canvas
       drawing={@drawing}
@@ -144,6 +149,12 @@ fn hold_picture(event: PointerEvent) {
   box = page.rect(".field canvas") else return
   (x, y) = (event.client_x - box.x, event.client_y - box.y)
   if 0.0 <= x < box.width and 0.0 <= y < box.height { sitting.hold(:pointer(event.id)) }
+}
+
+// While another button is down, the main one's press or release comes as a move.
+fn follow_main_button(event: PointerEvent) {
+  mouse = browser.event_of(event.handle)?.as<MouseEvent>() else return
+  if (mouse.buttons & 1) == 1 { hold_picture(event) } else { sitting.let_go(:pointer(event.id)) }
 }
 
 fn description_of(screen: Screen) -> Text {

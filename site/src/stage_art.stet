@@ -26,7 +26,8 @@ pub fn draw(screen: Screen, swatch: Rgb, matches: [Match]) -> Drawing {
   match screen {
     :staring(:trial(trial)) => trial_art.stare(trial.patch)
     :matching(trial) | :reviewing(trial, _) => trial_art.comparison(trial.patch.shape, swatch)
-    :staring(:landscape(shown)) | :topping_up(shown) => Landscape(shown, learned_eyes(matches)).drawing(:painted)
+    :staring(:landscape(shown)) | :topping_up(shown) =>
+      Landscape(shown, learned_eyes(matches)).drawing(:painted)
     :blooming(shown) => Landscape(shown, learned_eyes(matches)).drawing(:gray)
     else => trial_art.blank()
   }
