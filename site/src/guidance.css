@@ -25,6 +25,12 @@ footer {
   width: 27rem;
 }
 
+/* This advice is long, and the picture gives up no room for it. */
+.has-bloomed .controls {
+  gap: 0.5rem;
+  max-width: none;
+}
+
 h1 {
   margin: 0 0 0.25rem;
   font-size: 1.625rem;

@@ -9,15 +9,20 @@ import ./sitting
 pub view Guidance() {
   live words = words_for(sitting.screen)
 
-  <footer class.has-pad={sitting.is_adjusting}>
+  <footer class.has-pad={sitting.is_adjusting} class.has-bloomed={sitting.has_bloomed}>
     if sitting.is_adjusting { <Pad/> }
     <div class="controls">
       <div role="status">
         <h1>{@words.0}</h1>
         <p class.advice={sitting.screen is not :paused(_, _)}>
           {@words.1}
-          // The ghost's advice ends here, where a touch screen can leave out the keys.
+          // Advice that speaks of keys ends here, where a touch screen can leave them out.
           if sitting.screen is :matching(_) { <span class="keys">", or use arrow keys"</span> "." }
+          if sitting.has_bloomed {
+            " Hold the picture"
+            <span class="keys">", or the down arrow,"</span>
+            " to bring the bloom back."
+          }
         </p>
       </div>
       <div class="row"><Buttons/></div>

@@ -1,6 +1,6 @@
 // Holding a gray landscape, to bring its paint back.
 import random
-import test_tabs { BrowserTab, becomes_true, css, wait }
+import test_tabs { BoundingBox, BrowserTab, becomes_true, css, wait }
 import ./color { Rgb, hex }
 import ./helpers {
   color_in, expect_steady, heading, leave_window, open_page, reach, save_matches, saved_matches,
@@ -304,4 +304,35 @@ test "in any mix of fingers and the arrow, the picture is painted just while one
     wait(1s)
     if down.is_empty() { expect_gray(tab) } else { expect_held(tab) }
   }
+}
+
+fn places(tab: BrowserTab) -> List<BoundingBox> {
+  tab.bounding_boxes(css(".field :is(canvas, .dot)"))
+}
+
+test "the advice says how to hold the picture, and neither it nor the dot moves" {
+  set_time_limit(120s)
+  (has_touch, width, advice) = each(
+    (true, 390, "Hold the picture to bring the bloom back."),
+    (false, 1280, "Hold the picture, or the down arrow, to bring the bloom back."),
+  )
+
+  tab = open_page(matches: slip, has_touch: has_touch)
+  tab.resize(width, 800)
+  tab.click("Watch it bloom")
+  reach(tab, staring)
+  in_stare = places(tab)
+  reach(tab, in_peace)
+  expect places(tab) == in_stare and not tab.has_text(css("footer"), advice)
+  reach(tab, no_color)
+  expect tab.texts(css(".advice")) == ["Any that you saw was your own. {advice}"]
+  expect places(tab) == in_stare
+  tab.finger_down(picture, 100.0, 100.0)
+  wait(2s)
+  expect_held(tab)
+  expect places(tab) == in_stare and not tab.has_text(css("footer"), advice)
+  tab.finger_up()
+  wait(1s)
+  expect_gray(tab)
+  expect places(tab) == in_stare
 }

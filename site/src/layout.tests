@@ -13,9 +13,13 @@ fn is_within(inner: BoundingBox, outer: BoundingBox) -> Bool {
     and inner.y + inner.height <= outer.y + outer.height + 0.5
 }
 
-// The picture is large enough, and all that's shown is in the window and clear of the rest.
 fn expect_laid_out(tab: BrowserTab) {
   expect tab.bounding_box(picture).width >= 200.0
+  expect_all_clear(tab)
+}
+
+// All that's shown is in the window, and clear of the rest.
+fn expect_all_clear(tab: BrowserTab) {
   stage = tab.bounding_box(css("main"))
   parts = tab.bounding_boxes(css("canvas, button, h1, p"))
   for i, part in parts {
@@ -110,6 +114,27 @@ test "in any window from 320 by 256 up, the stage's fullest screens fit round th
   })
 
   expect later_dots == dots
+}
+
+test "in any window, a gray landscape's words and buttons fit, and a hold moves nothing" {
+  set_time_limit(300s)
+  tab = open_page(matches: helpers.slip, has_touch: each(false, true))
+  tab.click("Watch it bloom")
+  reach(tab, "There's no color in this picture")
+  var when_gray = List<BoundingBox>(), when_held = List<BoundingBox>()
+  in_every_window(tab, () => {
+    expect_all_clear(tab)
+    stage = tab.bounding_box(css("main"))
+    is_tiny = stage.width <= 560.0 and stage.height <= 304.0
+    expect tab.has_text(css("footer"), "to bring the bloom back") != is_tiny
+    expect tab.texts(css("footer button")).size == 2
+    when_gray += tab.bounding_boxes(css(".field > *"))
+  })
+
+  tab.key_down("down")
+  reach(tab, "Keep your eyes on the dot")
+  in_every_window(tab, () => when_held += tab.bounding_boxes(css(".field > *")))
+  expect when_held == when_gray and helpers.heading(tab) == "Keep your eyes on the dot"
 }
 
 const unsaved = "Your changes couldn't be saved on this device."
