@@ -64,6 +64,22 @@ pub type Session {
   claim every method {
     if @screen == old @screen and is_earned(@screen) { @painted_for == old @painted_for }
   }
+  // What a hold brings back is what was stared at, since a viewing keeps its matches to its end.
+  claim every method {
+    if @screen is :blooming(_) | :topping_up(_) { @painted_for == old @painted_for }
+  }
+  // Nothing is held until a landscape has turned gray, and a hold begins only by a press after
+  // that.
+  claim @screen is :blooming(_) | :topping_up(_) or @holds.is_empty()
+  claim every method except [hold] {
+    every way in @holds { (old @holds).has(way) }
+  }
+  // A hold lasts until it's let go, or the viewer goes away, or the viewing is over.
+  claim every method except [let_go, interrupt] {
+    if @screen is :blooming(_) | :topping_up(_) {
+      every way in old @holds { @holds.has(way) }
+    }
+  }
   claim every method {
     if @screen != old @screen { may_follow(old @screen, old @age_ms, @screen) }
   }
@@ -201,7 +217,9 @@ pub fn Session.advance(edit self, gap_ms: Size, saved: [Match]) {
   claim if old @age_ms >= 500 and queued is some(next) { step_of(self) == put_up(next, saved) }
 
   // A step that's left alone ends on time, and a steady picture catches up with the saved matches.
-  // Until then a screen ages, and a request waits its turn.
+  // A steady landscape that has turned gray follows the hand. Until then a screen ages, and a
+  // request waits its turn.
+  spec is_held = not (old @holds).is_empty()
   spec age_ms = min(old @age_ms + min(gap_ms, 255), 60_000)
   spec waited = Step { ..step_of(old self), age_ms, behind_ms, queued }
   claim if old @age_ms < 500 { step_of(self) == waited }
@@ -209,7 +227,12 @@ pub fn Session.advance(edit self, gap_ms: Size, saved: [Match]) {
     step_of(self) == match old @screen {
       :resting(subject) if old @age_ms >= 8000 => put_up(:staring(subject), saved)
       :staring(:trial(trial)) if old @age_ms >= 15_000 => put_up(:matching(trial), saved)
-      :staring(:landscape(scene)) if old @age_ms >= 20_000 => put_up(:blooming(scene), saved)
+      :staring(:landscape(scene)) if old @age_ms >= 20_000 =>
+        put_up(:blooming(scene), old @painted_for)
+      :blooming(scene) if old @age_ms >= 500 and is_held =>
+        put_up(:topping_up(scene), old @painted_for)
+      :topping_up(scene) if old @age_ms >= 500 and not is_held =>
+        put_up(:blooming(scene), old @painted_for)
       :welcome | :studio(_, _, _) if old @age_ms >= 500 and old @painted_for != saved =>
         put_up(old @screen, saved)
       else => waited
@@ -304,10 +327,25 @@ pub fn Session.nudge_swatch(edit self, a: F64, b: F64) {
 
 // A hold that begins any earlier does nothing, so that a resting thumb can't cost the bloom.
 pub fn Session.hold(edit self, way: Hold) {
+  claim every other: Hold {
+    @holds.has(other)
+      == ((old @holds).has(other) or (other == way and @screen is :blooming(_) | :topping_up(_)))
+  }
+
+  claim identical(self, Session { ..old self, holds: @holds })
+
   if @screen.can_be_held() { _ = @holds.add(way) }
 }
 
-pub fn Session.let_go(edit self, way: Hold) { _ = @holds.swap_remove(way) }
+pub fn Session.let_go(edit self, way: Hold) {
+  claim every other: Hold {
+    @holds.has(other) == ((old @holds).has(other) and other != way)
+  }
+
+  claim identical(self, Session { ..old self, holds: @holds })
+
+  _ = @holds.swap_remove(way)
+}
 
 // A press can come at the end of a stall, before any frame has told of it.
 pub fn Session.mark_fade(edit self, since_frame_ms: Size) {
@@ -348,6 +386,9 @@ pub fn Session.interrupt(edit self, reason: Reason) {
   claim if reason is :away and @screen is :resting(_) | :staring(_) { is_called_off(self) }
   claim if reason is :away { @queued is not some(:resting(_)) }
   claim if @screen is :matching(_) { is_called_off(self) or old @queued is some(:reviewing(_, _)) }
+
+  // Going away lets go of the picture, and a resize or a stall doesn't.
+  claim if reason is :away { @holds.is_empty() } else { @holds == old @holds }
 
   if @upcoming().pause_for(reason) is some(pause) { @queued = pause }
 

@@ -130,9 +130,18 @@ pub fn aim_swatch(a: F64, b: F64) { @session.aim_swatch(a, b) }
 
 pub fn nudge_swatch(a: F64, b: F64) { @session.nudge_swatch(a, b) }
 
-pub fn hold(way: Hold) { @session.hold(way) }
+// Holding never changes the matches.
+pub fn hold(way: Hold) {
+  claim never uses Storage
 
-pub fn let_go(way: Hold) { @session.let_go(way) }
+  @session.hold(way)
+}
+
+pub fn let_go(way: Hold) {
+  claim never uses Storage
+
+  @session.let_go(way)
+}
 
 // Takes the stage's next step.
 pub fn proceed() {
