@@ -1,5 +1,5 @@
 #!/usr/bin/env python3
-"""Checks that one slip is found, and can be vouched for, in a notebook that nearly fills storage."""
+"""Checks a slip, a vouch and a hold, with a notebook that nearly fills the browser's storage."""
 import chromium
 
 NOTEBOOK = """
@@ -27,3 +27,16 @@ with chromium.tabs() as open_tab:
     words = tab.run("document.querySelector('aside').textContent")["value"]
     assert "35,001 matches of yours." in words and "Check" not in words, words
     assert tab.run("JSON.parse(localStorage.notebook).matches.at(-1).is_vouched")["value"]
+
+    # A hold brings back every pixel of the stare, and saves nothing.
+    picture = "document.querySelector('.field canvas').toDataURL()"
+    notebook = tab.run("localStorage.notebook")
+    tab.click("Watch it bloom")
+    tab.reach("Keep your eyes")
+    stared_at = tab.run(picture)
+    tab.reach("Keep looking")
+    assert tab.run(picture) != stared_at, "The picture didn't turn gray."
+    tab.call("Input.dispatchKeyEvent", type="keyDown", key="ArrowDown")
+    tab.wait(1)
+    assert tab.run(picture) == stared_at, "The hold didn't give the picture that was stared at."
+    assert tab.run("localStorage.notebook") == notebook, "The hold changed the notebook."
