@@ -15,20 +15,26 @@ addEventListener("contextmenu", event => {
   event.preventDefault()
 })
 """
-SPOT = {"x": 500, "y": 300}
+SPOT, HEADER = {"x": 500, "y": 300}, {"x": 500, "y": 20}
 
 
 class Mouse:
     def __init__(self, tab):
-        self.tab, self.buttons = tab, 0
+        self.tab, self.buttons, self.spot = tab, 0, SPOT
 
     def toggle(self, button):
         self.buttons ^= BITS[button]
         kind = "mousePressed" if self.buttons & BITS[button] else "mouseReleased"
-        self.send(kind, button=button, clickCount=1, **SPOT)
+        self.send(kind, button=button, clickCount=1)
+
+    def move(self, spot):
+        self.spot = spot
+        down = [button for button, bit in BITS.items() if self.buttons & bit]
+        self.send("mouseMoved", button=down[0] if down else "none")
 
     def send(self, kind, **details):
-        self.tab.call("Input.dispatchMouseEvent", type=kind, buttons=self.buttons, **details)
+        details |= {"type": kind, "buttons": self.buttons, **self.spot}
+        self.tab.call("Input.dispatchMouseEvent", **details)
 
 
 def expect_menus(tab, expected):
@@ -70,7 +76,7 @@ with chromium.tabs() as open_tab:
     # The main button is down from the stare, so it does nothing, whatever else the mouse does.
     mouse.toggle("left")
     tab.reach(GRAY)
-    mouse.send("mouseMoved", button="left", x=520, y=310)
+    mouse.move({"x": 520, "y": 310})
     expect_heading(tab, GRAY, "a drag from the stare")
     for button in ["middle", "middle", "left"]:
         mouse.toggle(button)
@@ -85,6 +91,20 @@ with chromium.tabs() as open_tab:
                     expect_heading(tab, PAINTED if mouse.buttons & 1 else GRAY, run[:count])
 
     expect_menus(tab, ",".join(["refused"] * 4))
+
+    # Wherever another button went down first, the main one can be let go off the picture.
+    for start in [SPOT, HEADER]:
+        mouse.move(start)
+        mouse.toggle("middle")
+        mouse.move(SPOT)
+        mouse.toggle("left")
+        expect_heading(tab, PAINTED, f"both buttons, from {start}")
+        mouse.move(HEADER)
+        expect_heading(tab, PAINTED, f"dragging both buttons off, from {start}")
+        mouse.toggle("left")
+        mouse.toggle("middle")
+        expect_heading(tab, GRAY, f"letting go of both buttons off the picture, from {start}")
+
     assert long_press(tab) == PAINTED, "A long press didn't hold the picture."
     expect_heading(tab, GRAY, "a long press")
     expect_menus(tab, "refused")

@@ -154,7 +154,11 @@ fn hold_picture(event: PointerEvent) {
 // While another button is down, the main one's press or release comes as a move.
 fn follow_main_button(event: PointerEvent) {
   mouse = browser.event_of(event.handle)?.as<MouseEvent>() else return
-  if (mouse.buttons & 1) == 1 { hold_picture(event) } else { sitting.let_go(:pointer(event.id)) }
+  if (mouse.buttons & 1) == 0 { return sitting.let_go(:pointer(event.id)) }
+  hold_picture(event)
+
+  // The other button may have gone down outside the field, which then wouldn't follow the mouse.
+  if mouse.target?.as<Element>() is some(under) { under.set_pointer_capture(event.id) }
 }
 
 fn description_of(screen: Screen) -> Text {
