@@ -39,3 +39,30 @@ README.md names or allows each of these, and I tried each.
 - **A gray landscape keeps the screen awake for as long as it's left.** It still had the lock 90 seconds after the last hold, and nothing times it out. A phone that's put down after the bloom won't sleep.
 - **A picture that moves without changing its width pauses nothing.** Going from 1280 by 1000 to 1000 by 700 in a stare moved the dot 140 pixels left and 150 up in the window, and the stare went on.
 - **With 35,000 matches, the paint came 4 seconds after the arrow.** Nobody is likely to have that many.
+
+## 2027-01-09, a second review, at 3e8d24b
+
+The review above was mostly of input on the stage, so I tried the studio, saving, and what the browser can do to the page. I drove the built page in headless Chromium, and sped up the clock through some rests and stares. No real device was used. I didn't try bugs 1 to 4 again, and mine are numbered on from them.
+
+These were right: trials by the keyboard alone, with a pen, and on a processor slowed six times; a hold with a pen; leaving by a link and coming Back, in a stare and after another tab's changes; clearing the site's data; a failed save that's made good once there's room; Undo after a visit to the first screen; quick double taps on Remove, "Use it anyway" and "Start over with new eyes"; scrolling through 240 matches in three windows; "Save picture", which gave a file for each place and look; 36 arrangements, with no holes in them; and memory over 100 presses of Rearrange.
+
+### Bugs, worst first
+
+5. **When the browser's graphics restart, every picture goes blank and stays so. A stare goes on with no shape, and its match is stored.**
+   - Input: with nothing saved, at 1280 by 800, press "Find my ghost colors". One second into the stare, restart the graphics (DevTools' `Browser.crashGpuProcess`). That stands in for a graphics driver's reset, or a phone that takes back the memory. Wait for "Match the ghost", and press Space twice, a second apart.
+   - Right: the heart comes straight back, or the trial pauses. README.md says that a match can only follow a whole stare, and SPEC.md that it's stored with the color that produced it.
+   - Seen, three times out of three: the heart vanished, and the ring ran on under "Keep your eyes on the dot" for the other 14 seconds. The trial didn't pause, and Coral was stored as "I saw no color". A landscape's stare went blank in the same way, and led on to its gray.
+   - In the studio, the landscape, the three thumbnails and the wheel all vanish, even if its tab was in the background at the time. They were still blank 10 seconds after coming back to it. Rearrange brought back the landscape, but not the wheel or the thumbnails. The browser had sent `contextrestored` to each canvas.
+
+6. **Undoing two removals, the earlier one first, swaps the matches, and so the order of their checks.** No match is lost.
+   - Input: load the slip, with Gold's ghost changed to #60c0a0 so that Blue and Gold are both Doubtful. Remove Blue and then Gold. Press Blue's Undo, which is the older toast's, and then Gold's. Press "Check 2 doubtful colors".
+   - Right: the list is as it was, and Blue is checked first. README.md says that checks go "in the order of their oldest matches", and Blue's is the older.
+   - Seen: the list is Coral, Green, Gold, Blue, Teal, Orchid, and "Check 1 of 2" is Gold. Removing all six from the top, and undoing them in that order, saves the notebook backward.
+
+### For the owner to decide
+
+- **Once the notice that a save failed is dismissed, later failures say nothing.** With the storage full, I dismissed it after the second match. Four more were kept with no notice, and the studio listed six, of which one was saved.
+- **A tab whose save has failed stops following the others.** After another tab started over, it still listed the forgotten matches and painted for them. Once another tab had saved, its own new matches weren't saved even when there was room again. Its notice stayed up, and the other tab's matches were unharmed.
+- **Two quick presses of Enter on Remove take two matches.** At about 0.12 seconds apart, they removed Green and then Blue, which had moved into its row. So did two taps 0.48 seconds apart. A double click removes one. Each has its Undo for 10 seconds, but the toasts don't say which match went.
+- **Large text can put buttons out of reach on a phone.** README.md promises the layout only at the usual size of text. With the browser's text at 24 pixels, at 360 by 640, "Watch again" is below the window and "See the prediction" is cut off, and the stage doesn't scroll. At 20 pixels, all fitted in seven windows.
+- **Someone who sees few ghosts has their real ones left out.** With "I saw no color" for four of six, clear ghosts of Blue and Gold were both Doubtful, and the paints were mixed from the four blanks. The studio says that two were left out. README.md's limits allow this, but it could be the usual result for someone who is color-blind.
