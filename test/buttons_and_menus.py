@@ -5,7 +5,6 @@ import time
 import chromium
 
 PAINTED, GRAY = "Keep your eyes on the dot", "Keep looking at the dot"
-BITS = {"left": 1, "right": 2, "middle": 4}
 
 # This notes whether each menu would have opened, and then keeps it shut.
 MENUS = """
@@ -16,25 +15,6 @@ addEventListener("contextmenu", event => {
 })
 """
 SPOT, HEADER = {"x": 500, "y": 300}, {"x": 500, "y": 20}
-
-
-class Mouse:
-    def __init__(self, tab):
-        self.tab, self.buttons, self.spot = tab, 0, SPOT
-
-    def toggle(self, button):
-        self.buttons ^= BITS[button]
-        kind = "mousePressed" if self.buttons & BITS[button] else "mouseReleased"
-        self.send(kind, button=button, clickCount=1)
-
-    def move(self, spot):
-        self.spot = spot
-        down = [button for button, bit in BITS.items() if self.buttons & bit]
-        self.send("mouseMoved", button=down[0] if down else "none")
-
-    def send(self, kind, **details):
-        details |= {"type": kind, "buttons": self.buttons, **self.spot}
-        self.tab.call("Input.dispatchMouseEvent", **details)
 
 
 def expect_menus(tab, expected):
@@ -64,7 +44,7 @@ def expect_heading(tab, expected, after):
 
 with chromium.tabs() as open_tab:
     tab = open_tab(MENUS)
-    mouse = Mouse(tab)
+    mouse = chromium.Mouse(tab, SPOT)
     tab.reach("Colors That Are")
     tab.click("Just show me")
     tab.reach("Painted for")

@@ -64,6 +64,50 @@ class Tab:
         self.run(f"""[...document.querySelectorAll('button')]
           .find(it => it.textContent.includes({json.dumps(label)})).click()""")
 
+    def press(self, key):
+        for kind in ["keyDown", "keyUp"]:
+            text = {"text": key} if kind == "keyDown" and len(key) == 1 else {}
+            self.call("Input.dispatchKeyEvent", type=kind, key=key, **text)
+
+    def resize(self, width, height):
+        size = {"width": width, "height": height, "deviceScaleFactor": 1, "mobile": False}
+        self.call("Emulation.setDeviceMetricsOverride", **size)
+
+    def spot(self, selector, across=0.5, down=0.5):
+        """The pixel at a fraction of an element's width and height."""
+        element = f"document.querySelector({json.dumps(selector)})"
+        box = json.loads(self.run(f"JSON.stringify({element}.getBoundingClientRect())")["value"])
+        return {"x": box["x"] + across * box["width"], "y": box["y"] + down * box["height"]}
+
+    def saved_ghosts(self):
+        notebook = json.loads(self.run("localStorage.notebook ?? '{}'")["value"])
+        code = "#{red:02x}{green:02x}{blue:02x}"
+        return [code.format(**match["ghost"]) for match in notebook.get("matches", [])]
+
+
+class Mouse:
+    BITS = {"left": 1, "right": 2, "middle": 4}
+
+    def __init__(self, tab, spot):
+        self.tab, self.buttons, self.spot = tab, 0, spot
+
+    def toggle(self, button):
+        self.buttons ^= self.BITS[button]
+        kind = "mousePressed" if self.buttons & self.BITS[button] else "mouseReleased"
+        self.send(kind, button=button, clickCount=1)
+
+    def move(self, spot):
+        self.spot = spot
+        down = [button for button, bit in self.BITS.items() if self.buttons & bit]
+        self.send("mouseMoved", button=down[0] if down else "none")
+
+    def move_by(self, right, down):
+        self.move({"x": self.spot["x"] + right, "y": self.spot["y"] + down})
+
+    def send(self, kind, **details):
+        details |= {"type": kind, "buttons": self.buttons, **self.spot}
+        self.tab.call("Input.dispatchMouseEvent", **details)
+
 
 @contextlib.contextmanager
 def tabs():

@@ -48,6 +48,8 @@ pub fn saved_matches(tab: BrowserTab) -> List<Match> {
   (json.try_decode<Saved>(text) else panic("the notebook can't be read")).matches
 }
 
+pub fn saved_ghosts(tab: BrowserTab) -> List<Rgb> { saved_matches(tab).map(it => it.ghost) }
+
 // Opens the page, and goes as far as the first ghost.
 pub fn open_first_ghost() -> BrowserTab {
   tab = open_page()
