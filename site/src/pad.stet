@@ -2,6 +2,7 @@
 import math { tau }
 import ./canvas { Canvas }
 import ./color { Tint }
+import ./drags { drags }
 import ./drawing { Drawing, Line, Mark }
 import ./paths
 import ./sitting
@@ -11,27 +12,13 @@ const hue_count = 48
 const ring_count = 10
 
 pub view Pad() {
-  var held = Set<Int>()
+  live dragging = drags()
   live disc = disc_drawing()
-
-  // A resize slides the pad under a pointer that's held, and that isn't a drag.
-  task let_go_on_resize {
-    loop {
-      await Window.wait_for(["resize"])
-      @held.clear()
-    }
-  }
 
   <div
     class="pad"
-    on.pointerdown={
-      if event.button != 0 { return }
-      _ = @held.add(event.id)
-      pick(event)
-    }
-    on.pointermove={if @held.has(event.id) { pick(event) }}
-    on.pointerup={_ = @held.swap_remove(event.id)}
-    on.pointercancel={_ = @held.swap_remove(event.id)}
+    on.pointerdown={if @dragging.begin(event) { pick(event) }}
+    on.pointermove={if @dragging.follow(event) is not none { pick(event) }}
   >
     <Canvas drawing={@disc} aria-label="Swatch colors"/>
     <div

@@ -5,6 +5,7 @@ import notices { Notices }
 import page
 import ./canvas { Canvas }
 import ./color
+import ./drags { drags, is_main_button_down }
 import ./guidance { Guidance }
 import ./notebook
 import ./paths { Point }
@@ -94,41 +95,19 @@ fn progress() -> Text {
 // The field works like a trackpad, so the swatch can be adjusted without a glance at the pad. Each
 // move only adds to the swatch, so it can't undo what a key or another finger has done.
 view Field() {
-  var held = Map<Int, Point>()
+  live dragging = drags()
   live drawing = stage_art.draw(sitting.screen, sitting.swatch_color, sitting.painted_for)
-
-  // A resize slides the field under a pointer that's held, and that isn't a drag.
-  task let_go_on_resize {
-    loop {
-      await Window.wait_for(["resize"])
-      @held.clear()
-    }
-  }
-
-  fn drag(event: PointerEvent) {
-    drag_swatch(@held.get(event.id) else return, event)
-    @held[event.id] = (event.x, event.y)
-  }
-
-  fn lift(event: PointerEvent) {
-    _ = @held.swap_remove(event.id)
-    sitting.let_go(:pointer(event.id))
-  }
 
   <div
     class="field"
     class.adjusting={sitting.is_adjusting}
-    on.pointerdown={
-      if event.button != 0 { return }
-      @held[event.id] = (event.x, event.y)
-      hold_picture(event)
-    }
+    on.pointerdown={if @dragging.begin(event) { hold_picture(event) }}
     on.pointermove={
-      drag(event)
+      if @dragging.follow(event) is some(from) { drag_swatch(from, event) }
       if event.button == 0 and not event.touch { follow_main_button(event) }
     }
-    on.pointerup={lift(event)}
-    on.pointercancel={lift(event)}
+    on.pointerup={sitting.let_go(:pointer(event.id))}
+    on.pointercancel={sitting.let_go(:pointer(event.id))}
     on.contextmenu={if sitting.screen.shows_landscape() { event.prevent_default() }}
   >
     <Canvas
@@ -153,12 +132,12 @@ fn hold_picture(event: PointerEvent) {
 
 // While another button is down, the main one's press or release comes as a move.
 fn follow_main_button(event: PointerEvent) {
-  mouse = browser.event_of(event.handle)?.as<MouseEvent>() else return
-  if (mouse.buttons & 1) == 0 { return sitting.let_go(:pointer(event.id)) }
+  if not is_main_button_down(event) { return sitting.let_go(:pointer(event.id)) }
   hold_picture(event)
 
   // The other button may have gone down outside the field, which then wouldn't follow the mouse.
-  if mouse.target?.as<Element>() is some(under) { under.set_pointer_capture(event.id) }
+  under = browser.event_of(event.handle)?.target?.as<Element>() else return
+  under.set_pointer_capture(event.id)
 }
 
 fn description_of(screen: Screen) -> Text {
