@@ -69,3 +69,77 @@ test "Watch again answers a tap, beside a finger that has rested on the picture 
   wait(1s)
   expect heading(tab) == "Rest your eyes"
 }
+
+// What finger 1 does while finger 2 is on a button.
+type OtherFinger = absent | resting | dragging | arriving | leaving | slid_over_words
+
+fn touch_beside(tab: BrowserTab, other: OtherFinger, button: Str, slides_to: List<F64>) {
+  if other is :resting | :dragging | :leaving { tab.finger_down(picture, 100.0, 50.0) }
+  if other is :slid_over_words {
+    tab.finger_down(css("h1"), 5.0, 5.0)
+    tab.finger_move(css("h1"), 45.0, 5.0)
+  }
+
+  tab.finger_down(button, 20.0, 20.0, finger: 2)
+  match other {
+    :dragging => tab.finger_move(picture, 60.0, 50.0)
+    :arriving => tab.finger_down(picture, 100.0, 50.0)
+    :leaving => tab.finger_up()
+    else => {}
+  }
+
+  for x in slides_to { tab.finger_move(button, x, 20.0, finger: 2) }
+  tab.finger_up(finger: 2)
+  if other is not (:absent | :leaving) { tab.finger_up() }
+}
+
+// A finger that slides off changes nothing, even if it comes back. Then it taps.
+fn slide_and_tap(tab: BrowserTab, other: OtherFinger, button: Str, next_title: Str) {
+  title = heading(tab)
+  touch_beside(tab, other, button, [-30.0, 20.0])
+  wait(1s)
+  expect heading(tab) == title and tab.is_visible(button)
+  touch_beside(tab, other, button, [22.0])
+  wait(1s)
+  expect heading(tab).starts_with(next_title)
+}
+
+test "whatever another finger does, each button of a trial answers a tap, and not a slide" {
+  set_time_limit(300s)
+  other = each(OtherFinger.all)
+  main = css("button.primary")
+  tab = open_on_phone()
+  tab.click("Find my ghost colors")
+  reach(tab, "Rest your eyes")
+  tab.hide()
+  tab.show()
+  reach(tab, "Paused")
+  slide_and_tap(tab, other, main, "Rest your eyes")
+  for button in ["Redo", main] {
+    reach(tab, "Match the ghost")
+    slide_and_tap(tab, other, main, "It lasted")
+    tab.set_storage_full(true)
+    slide_and_tap(tab, other, button, "Rest your eyes")
+  }
+
+  expect tab.is_visible("Ghost 2 of 6")
+  slide_and_tap(tab, other, "Dismiss", "Rest your eyes")
+  expect not tab.is_visible("Dismiss")
+  slide_and_tap(tab, other, "Stop", "Painted for your eyes")
+  expect tab.count(css("[aria-labelledby=ghosts] tbody tr")) == 1
+}
+
+test "a finger that's part of a pinch presses nothing, though its button stays under it" {
+  tab = open_on_phone()
+  tab.click("Find my ghost colors")
+  reach(tab, "Match the ghost")
+  helpers.mark_fade(tab)
+  title = heading(tab)
+  tab.finger_down(css("h1"), 5.0, 5.0)
+  tab.finger_down("Redo", 20.0, 20.0, finger: 2)
+  tab.finger_move(css("h1"), -45.0, -45.0)
+  tab.finger_up(finger: 2)
+  tab.finger_up()
+  wait(1s)
+  expect heading(tab) == title
+}
