@@ -9,6 +9,7 @@ import ./drags { drags, is_main_button_down }
 import ./guidance { Guidance }
 import ./notebook
 import ./paths { Point }
+import ./presses
 import ./session { Screen }
 import ./sitting
 import ./stage_art
@@ -25,6 +26,7 @@ pub view Stage() {
     style.background-color={color.neutral.to_color()}
     tabindex="-1"
     autofocus
+    on.mount={presses.answer_every_finger(element)}
     on.keydown={press(event)}
     on.keyup={if event.key == "ArrowDown" { sitting.let_go(:arrow) }}
   >

@@ -1,0 +1,58 @@
+// How the stage's buttons take a finger.
+import browser
+
+// A finger that came down on a button, and hasn't left it.
+data Tap { button: HTMLElement, is_alone: Bool = true }
+
+var taps = Map<Int, Tap>()
+
+// A browser clicks only for a finger that's alone on the screen, so this clicks for the others. It
+// goes by touch events, since pointer events stop once any finger has slid over the words.
+pub fn answer_every_finger(stage: HTMLElement) {
+  stage.on_touchstart(event => land(event), passive: true)
+  stage.on_touchmove(event => forget_strays(event), passive: true)
+  stage.on_touchend(event => lift(event))
+
+  // A pinch or a pan carries a button along under its finger, and that isn't a tap.
+  viewport = window.visual_viewport else return
+  viewport.on_resize(_ => @taps.clear())
+  viewport.on_scroll(_ => @taps.clear())
+}
+
+fn land(event: TouchEvent) {
+  for finger in event.changed_touches {
+    _ = @taps.swap_remove(finger.identifier)
+    button = finger.target.as<Element>()?.closest("button") else continue
+    @taps[finger.identifier] = Tap { button }
+  }
+
+  if event.touches.size > 1 {
+    for _, edit tap in @taps { tap.is_alone = false }
+  }
+}
+
+fn forget_strays(event: TouchEvent) {
+  for finger in event.changed_touches {
+    box = @taps.get(finger.identifier)?.button.get_bounding_client_rect() else continue
+    is_on_it = box.left <= finger.client_x < box.right and box.top <= finger.client_y < box.bottom
+    if not is_on_it { _ = @taps.swap_remove(finger.identifier) }
+  }
+}
+
+fn lift(event: TouchEvent) {
+  forget_strays(event)
+  for finger in event.changed_touches {
+    tap = @taps.swap_remove(finger.identifier) else continue
+    if tap.is_alone { continue }
+
+    // A browser that would have clicked after all mustn't make it twice.
+    if event.cancelable { event.prevent_default() }
+    click(tap.button)
+  }
+}
+
+action click(button: HTMLElement) {
+  overlap if running
+
+  await button.click()
+}
