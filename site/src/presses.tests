@@ -143,3 +143,32 @@ test "a finger that's part of a pinch presses nothing, though its button stays u
   wait(1s)
   expect heading(tab) == title
 }
+
+fn tab_to(tab: BrowserTab, button: Str) {
+  while not tab.is_focused(button) { tab.press("tab") }
+}
+
+test "after a double click on It has faded, Space keeps the match, unless Tab has reached Redo" {
+  set_time_limit(120s)
+  (width, height) = each((600, 800), (1280, 500))
+  tab = open_page()
+  tab.resize(width, height)
+  tab.click("Find my ghost colors")
+  reach(tab, "Match the ghost")
+  for _ in 0..6 { tab.press("left") }
+  box = tab.bounding_box("It has faded")
+  tab.point_at("It has faded", box.width * 0.9, box.height / 2.0)
+  for _ in 0..2 {
+    tab.pointer_down()
+    tab.pointer_up()
+    wait(200ms)
+  }
+
+  wait(2s)
+  wants_redo = each(false, true)
+  if wants_redo { tab_to(tab, "Redo") }
+  tab.press("space")
+  reach(tab, "Rest your eyes")
+  expect saved_ghosts(tab) == if wants_redo { [] } else { [hex(0x8db8af)] }
+  expect tab.is_visible(if wants_redo { "Ghost 1 of 6" } else { "Ghost 2 of 6" })
+}
