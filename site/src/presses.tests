@@ -172,3 +172,29 @@ test "after a double click on It has faded, Space keeps the match, unless Tab ha
   expect saved_ghosts(tab) == if wants_redo { [] } else { [hex(0x8db8af)] }
   expect tab.is_visible(if wants_redo { "Ghost 1 of 6" } else { "Ghost 2 of 6" })
 }
+
+test "a press that's answered gives Space back to the stage, wherever the focus was" {
+  set_time_limit(120s)
+  tab = helpers.open_first_ghost()
+  tab_to(tab, "Stop")
+  tab.click("It has faded")
+  wait(1s)
+  match each("nothing more", "a drag", "the disc", "coming back by the words") {
+    "a drag" => {
+      tab_to(tab, "Redo")
+      tab.click(css(".dot"))
+    }
+    "the disc" => {
+      tab_to(tab, "Redo")
+      tab.click(css(".pad"))
+    }
+    "coming back by the words" => {
+      helpers.leave_window(tab)
+      tab.click(css("h1"))
+    }
+    else => {}
+  }
+
+  tab.press("space")
+  expect saved_matches(tab).size == 1
+}

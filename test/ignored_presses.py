@@ -1,0 +1,93 @@
+#!/usr/bin/env python3
+"""Checks that no press which the page ignores moves the focus, and so changes what Space does."""
+import sys, time
+
+import chromium
+
+MENUS = "let menus = 0; addEventListener('contextmenu', event => { menus++; event.preventDefault() })"
+KEEP, REDO, STOP = "footer .primary", "footer .primary + button", "header > button"
+WORDS = ["h1", ".progress"]
+
+
+def click(tab, spot, button="left"):
+    mouse = chromium.Mouse(tab, spot)
+    mouse.toggle(button)
+    mouse.toggle(button)
+
+
+def right_click(tab, spot):
+    click(tab, spot, "right")
+
+
+def middle_click(tab, spot):
+    click(tab, spot, "middle")
+
+
+def slide_off(tab, spot):
+    mouse = chromium.Mouse(tab, spot)
+    mouse.toggle("left")
+    mouse.move(tab.spot(".dot"))
+    mouse.toggle("left")
+
+
+def tap(tab, *spots):
+    fingers = [{"id": id, **spot} for id, spot in enumerate(spots)]
+    tab.call("Input.dispatchTouchEvent", type="touchStart", touchPoints=fingers)
+    tab.call("Input.dispatchTouchEvent", type="touchEnd", touchPoints=[])
+    time.sleep(0.1)
+
+
+def tap_with_two_fingers(tab, spot):
+    tap(tab, spot, tab.spot(".dot"))
+
+
+def long_press(tab, spot):
+    tab.run("menus = 0")
+    tab.call("Emulation.setEmitTouchEventsForMouse", enabled=True, configuration="mobile")
+    finger = {"button": "left", "clickCount": 1, "x": int(spot["x"]), "y": int(spot["y"])}
+    tab.call("Input.emulateTouchFromMouseEvent", type="mousePressed", **finger)
+    while not tab.run("menus")["value"]:
+        time.sleep(0.1)
+    tab.call("Input.emulateTouchFromMouseEvent", type="mouseReleased", **finger)
+    tab.call("Emulation.setEmitTouchEventsForMouse", enabled=False)
+
+
+# The footer's buttons take no answer in a screen's first half second, which lasts all through this.
+IGNORED = {
+    click: [KEEP, REDO, *WORDS],
+    tap: [KEEP, REDO, *WORDS],
+    tap_with_two_fingers: [KEEP, REDO, *WORDS],
+    slide_off: [KEEP, REDO, STOP, *WORDS],
+    right_click: [KEEP, REDO, STOP, *WORDS, ".dot", ".pad"],
+    middle_click: [KEEP, REDO, STOP, *WORDS, ".dot", ".pad"],
+    long_press: [REDO, STOP],
+}
+
+
+def has_focus(tab, selector):
+    return tab.run(f"document.activeElement.matches('{selector}')")["value"]
+
+
+def find_faults(tab):
+    for focused in ["main", KEEP, REDO]:
+        for press, places in IGNORED.items():
+            for place in places:
+                tab.run(f"document.querySelector('{focused}').focus()")
+                press(tab, tab.spot(place))
+                if not has_focus(tab, focused):
+                    yield f'A {press.__name__} on "{place}" took the focus from "{focused}".'
+
+
+with chromium.tabs() as open_tab:
+    tab = open_tab(MENUS)
+    tab.resize(1280, 800)
+    tab.reach("Colors That Are")
+    tab.click("Find my ghost colors")
+    tab.reach("Match the ghost")
+    tab.press(" ")
+    tab.run("frame()")
+    faults = list(find_faults(tab))
+    tab.wait(1)
+    assert tab.heading().startswith("It lasted"), f"A press was answered: {tab.heading()}"
+
+sys.exit("\n".join(faults) or 0)
