@@ -91,10 +91,10 @@ class Mouse:
     def __init__(self, tab, spot):
         self.tab, self.buttons, self.spot = tab, 0, spot
 
-    def toggle(self, button):
+    def toggle(self, button, click_count=1):
         self.buttons ^= self.BITS[button]
         kind = "mousePressed" if self.buttons & self.BITS[button] else "mouseReleased"
-        self.send(kind, button=button, clickCount=1)
+        self.send(kind, button=button, clickCount=click_count)
 
     def move(self, spot):
         self.spot = spot

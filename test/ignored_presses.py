@@ -4,7 +4,7 @@ import sys, time
 
 import chromium
 
-MENUS = "let menus = 0; addEventListener('contextmenu', event => { menus++; event.preventDefault() })"
+MENUS = "let menus = 0; addEventListener('contextmenu', it => { menus++; it.preventDefault() })"
 KEEP, REDO, STOP = "footer .primary", "footer .primary + button", "header > button"
 WORDS = ["h1", ".progress"]
 
@@ -78,6 +78,24 @@ def find_faults(tab):
                     yield f'A {press.__name__} on "{place}" took the focus from "{focused}".'
 
 
+def check_double_click_into_studio(tab):
+    tab.resize(390, 800)
+    for label, title in [("Stop", "Colors"), ("Just show", "Painted"), ("Watch it", "no color")]:
+        tab.click(label)
+        tab.reach(title)
+
+    mouse = chromium.Mouse(tab, tab.spot("footer .primary"))
+    for count in [1, 2]:
+        mouse.toggle("left", count)
+        mouse.toggle("left", count)
+        tab.run("frame()")
+    under = "document.elementFromPoint({x}, {y}).matches('aside button')".format(**mouse.spot)
+    assert tab.run(under)["value"], "The second click landed on no button of the studio's."
+    tab.press(" ")
+    tab.wait(1)
+    assert tab.heading().startswith("Painted"), f"After a double click, Space gave: {tab.heading()}"
+
+
 with chromium.tabs() as open_tab:
     tab = open_tab(MENUS)
     tab.resize(1280, 800)
@@ -89,5 +107,6 @@ with chromium.tabs() as open_tab:
     faults = list(find_faults(tab))
     tab.wait(1)
     assert tab.heading().startswith("It lasted"), f"A press was answered: {tab.heading()}"
+    check_double_click_into_studio(tab)
 
 sys.exit("\n".join(faults) or 0)

@@ -1,5 +1,6 @@
-// How the stage's buttons take a finger.
+// What the page adds to the browser's handling of a press.
 import browser
+import ./sitting
 
 // A finger that came down on a button, and hasn't left it.
 data Tap { button: HTMLElement, is_alone: Bool = true }
@@ -55,4 +56,38 @@ action click(button: HTMLElement) {
   overlap if running
 
   await button.click()
+}
+
+// A browser gives the focus, and so Space, to whatever is pressed, even if the page ignores that
+// press. Here the focus stays where it was, unless a drag or an answer gives it to the stage.
+pub fn guard_focus(stage: HTMLElement) {
+  stage.on_mousedown(event => {
+    event.prevent_default()
+    is_drag = event.button == 0 and is_within(event, ".field, .pad")
+    if is_drag or not stage.contains(document.active_element) { stage.focus() }
+  })
+
+  stage.on_click(event => {
+    if is_within(event, "footer button") and sitting.is_moving_on { stage.focus() }
+  })
+
+  // A long press takes the focus with no event that could be refused.
+  stage.on_focusin(event => {
+    if is_within(event, "button:active") {
+      (event.related_target?.as<HTMLElement>() else stage).focus()
+    }
+  })
+}
+
+// On any screen, Stet ignores the rest of a double click that has brought another button under it.
+task guard_focus_from_repeats {
+  window.on_mousedown(event => {
+    if event.detail > 1 and is_within(event, "button") { event.prevent_default() }
+  })
+
+  await until false
+}
+
+fn is_within(event: Event, selector: Literal) -> Bool {
+  event.target?.as<Element>()?.closest(selector) is not none
 }

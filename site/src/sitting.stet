@@ -22,6 +22,7 @@ var is_visible = Window.is_visible()
 
 pub live screen = @session.screen
 pub live age_ms = @session.age_ms
+pub live is_moving_on = @session.queued is not none
 
 // Every picture and list shows these, and not the notebook's, which can change fast enough to
 // flash.

@@ -26,7 +26,10 @@ pub view Stage() {
     style.background-color={color.neutral.to_color()}
     tabindex="-1"
     autofocus
-    on.mount={presses.answer_every_finger(element)}
+    on.mount={
+      presses.answer_every_finger(element)
+      presses.guard_focus(element)
+    }
     on.keydown={press(event)}
     on.keyup={if event.key == "ArrowDown" { sitting.let_go(:arrow) }}
   >
