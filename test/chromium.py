@@ -79,6 +79,14 @@ class Tab:
         box = json.loads(self.run(f"JSON.stringify({element}.getBoundingClientRect())")["value"])
         return {"x": box["x"] + across * box["width"], "y": box["y"] + down * box["height"]}
 
+    def color(self, canvas, across, down):
+        """A canvas's color at a fraction of its width and height."""
+        pixel = self.run(f"""{{
+          const it = document.querySelector({json.dumps(canvas)})
+          it.getContext('2d').getImageData(it.width * {across}, it.height * {down}, 1, 1).data.join()
+        }}""")
+        return "#" + bytes(map(int, pixel["value"].split(",")))[:3].hex()
+
     def saved_ghosts(self):
         notebook = json.loads(self.run("localStorage.notebook ?? '{}'")["value"])
         code = "#{red:02x}{green:02x}{blue:02x}"

@@ -4,18 +4,13 @@ import random
 
 import chromium
 
-SWATCH = """{
-  const canvas = document.querySelector('.field canvas')
-  const pixel = canvas.getContext('2d').getImageData(canvas.width * 0.7, canvas.height / 2, 1, 1)
-  '#' + [...pixel.data.slice(0, 3)].map(it => it.toString(16).padStart(2, 0)).join('')
-}"""
 PUCK = "['left', 'top'].map(it => parseFloat(document.querySelector('.puck').style[it])).join()"
 NO_MENUS = "addEventListener('contextmenu', event => event.preventDefault())"
 
 
 def expect_swatch(tab, expected, after):
     tab.wait(1)
-    swatch = tab.run(SWATCH)["value"]
+    swatch = tab.color(".field canvas", 0.7, 0.5)
     assert swatch == expected, f"After {after}, the swatch is {swatch} and not {expected}."
 
 
