@@ -15,6 +15,15 @@ async function frame() {
 }
 """
 
+# A round of six matches, in which a thumb slipped on Blue.
+SLIP = """
+const rgb = color => ({red: color >> 16, green: color >> 8 & 255, blue: color & 255})
+localStorage.notebook = JSON.stringify({matches: [
+  [0xff8386, 0x79bbbf, 4000], [0x5ecb43, 0xc89cd2, 5000], [0x7daeff, 0xd999ac, 14000],
+  [0xe1a102, 0x94afdb, 6000], [0x05c5cd, 0xd0a09f, 12000], [0xe47dfb, 0x90bc86, 13000],
+].map(([color, ghost, fade_ms]) => ({stared_at: rgb(color), ghost: rgb(ghost), fade_ms}))})
+"""
+
 
 class Files(http.server.SimpleHTTPRequestHandler):
     def log_message(self, *_):
@@ -133,7 +142,7 @@ def tabs():
         # start its sandbox.
         command = ["sh", "-c", 'exec "$@" 3<&0 4>&1 </dev/null >/dev/null 2>&1', "sh", chromium]
         command += ["--headless", "--remote-debugging-pipe", f"--user-data-dir={profile}"]
-        command += ["--window-size=1280,900"]
+        command += ["--window-size=1280,900", "--disable-gpu-process-crash-limit"]
         command += ["--no-sandbox"] if os.geteuid() == 0 else []
         with subprocess.Popen(command, stdin=subprocess.PIPE, stdout=subprocess.PIPE) as browser:
             yield functools.partial(Tab, browser, f"http://127.0.0.1:{server.server_port}/")

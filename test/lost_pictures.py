@@ -5,12 +5,18 @@ import time
 import chromium
 
 LOST = "The picture was lost, so this one will start again from its rest."
-STARE, GHOST = "Keep your eyes on the dot", "Match the ghost"
+REST, STARE, GHOST = "Rest your eyes", "Keep your eyes on the dot", "Match the ghost"
 
 COUNTS = """
-let counts = {contextlost: 0, contextrestored: 0}
-for (const name in counts) addEventListener(name, () => counts[name]++, true)
+let counts = {}
+for (const name of ["contextlost", "contextrestored"]) {
+  addEventListener(name, () => counts[name]++, true)
+}
 """
+PICTURES = "[...document.querySelectorAll('canvas')].map(it => it.toDataURL()).join()"
+
+# A browser doesn't restore a canvas whose loss was canceled.
+NEVER_RESTORE = "addEventListener('contextlost', it => it.preventDefault(), true)"
 
 
 def wait_for_every_canvas(tab, event):
@@ -18,35 +24,102 @@ def wait_for_every_canvas(tab, event):
         time.sleep(0.05)
 
 
-def restart_graphics(tab):
+def lose_graphics(tab):
+    tab.run("counts = {contextlost: 0, contextrestored: 0}")
     tab.call("Browser.crashGpuProcess")
     wait_for_every_canvas(tab, "contextlost")
+
+
+def expect_pause(tab):
+    """The step's screen changes while the graphics are still away."""
+    saved = tab.saved_ghosts()
+    lose_graphics(tab)
+    tab.wait(1)
     wait_for_every_canvas(tab, "contextrestored")
+    expect_paused(tab)
+    assert tab.saved_ghosts() == saved
 
 
 def expect_paused(tab):
     words = tab.run("document.querySelector('footer p').textContent")["value"]
     assert (tab.heading(), words) == ("Paused", LOST), f"The page says: {tab.heading()}. {words}"
-    assert tab.saved_ghosts() == []
 
 
-def check_stare(tab):
-    tab.click("Find my ghost colors")
-    tab.reach(STARE)
-    restart_graphics(tab)
+def expect_recovery(tab, title):
+    """The screen goes on, and every pixel of every canvas comes back."""
+    tab.reach(title)
+    pictures = tab.run(PICTURES)
+    lose_graphics(tab)
+    wait_for_every_canvas(tab, "contextrestored")
     tab.wait(1)
-    expect_paused(tab)
+    assert title in tab.heading(), f'"{title}" led to: {tab.heading()}'
+    assert tab.run(PICTURES) == pictures, f'On "{title}", the pictures didn\'t come back.'
+
+
+def check_trial(tab):
+    expect_recovery(tab, "Colors That Are")
+    tab.click("Find my ghost colors")
+    expect_recovery(tab, REST)
+    tab.reach(STARE)
+    expect_pause(tab)
+    expect_recovery(tab, "Paused")
     tab.click("Start again")
     tab.wait(8)
-    assert tab.heading() == "Rest your eyes"
+    assert tab.heading() == REST
     for _ in range(15):
         tab.wait(1)
         assert (tab.heading(), tab.color(".field canvas", 0.3, 0.5)) == (STARE, "#ff8386")
     tab.wait(1)
     assert tab.heading() == GHOST
+    expect_pause(tab)
+    tab.click("Start again")
+    tab.reach(GHOST)
+    for key in ["ArrowLeft"] * 6 + [" "]:
+        tab.press(key)
+    expect_recovery(tab, "It lasted")
+    tab.press(" ")
+    assert tab.saved_ghosts() == ["#8db8af"]
 
 
-with chromium.tabs() as open_tab:
-    tab = open_tab(COUNTS)
-    tab.reach("Colors That Are")
-    check_stare(tab)
+def check_viewing(tab):
+    sky = lambda: tab.color("canvas", 0.01, 0.01)
+    expect_recovery(tab, "Painted for your eyes")
+    assert sky() == "#ef972c"
+    tab.click("Watch it bloom")
+    expect_recovery(tab, REST)
+    tab.reach(STARE)
+    expect_pause(tab)
+    tab.click("Start again")
+    expect_recovery(tab, "Keep looking at the dot")
+    assert sky() == "#b9b9b9"
+    tab.call("Input.dispatchKeyEvent", type="keyDown", key="ArrowDown")
+    expect_recovery(tab, STARE)
+    assert sky() == "#ef972c"
+
+
+def check_picture_that_stays_away(tab):
+    tab.reach("Painted for your eyes")
+    tab.click("Watch it bloom")
+    tab.reach(REST)
+    lose_graphics(tab)
+    for _ in range(2):
+        tab.wait(6)
+        assert tab.heading() == REST
+        tab.wait(3)
+        expect_paused(tab)
+        tab.click("Start again")
+
+    # The next stage has a new canvas.
+    tab.click("Stop")
+    tab.reach("Painted for your eyes")
+    tab.click("Watch it bloom")
+    tab.reach("Keep looking at the dot")
+
+
+for check, setup in [
+    (check_trial, ""),
+    (check_viewing, chromium.SLIP),
+    (check_picture_that_stays_away, chromium.SLIP + NEVER_RESTORE),
+]:
+    with chromium.tabs() as open_tab:
+        check(open_tab(COUNTS + setup))
