@@ -3,8 +3,8 @@ import browser
 import ./drawing { Drawing }
 
 // Its width is set by CSS, and it has as many pixels as that calls for. `on.measure` hears how
-// many of the screen's pixels that is, across.
-pub view Canvas(drawing: Drawing, on.measure: Size, ...canvas) {
+// many of the screen's pixels that is, across. `on.show` hears whether the drawing is on it.
+pub view Canvas(drawing: Drawing, on.measure: Size, on.show: Bool, ...canvas) {
   var surface: HTMLCanvasElement? = none
   var pixels_wide = 0
 
@@ -13,6 +13,8 @@ pub view Canvas(drawing: Drawing, on.measure: Size, ...canvas) {
     on.measure(@pixels_wide)
   }
 
+  fn repaint() { on.show(paint(@surface else return, drawing, @pixels_wide)) }
+
   fn attach(element: HTMLCanvasElement) {
     @surface = element
     measure(element)
@@ -20,12 +22,16 @@ pub view Canvas(drawing: Drawing, on.measure: Size, ...canvas) {
 
     // Zooming can change its size on the screen, and leave its size in CSS as it was.
     window.on_resize(_ => measure(element))
+
+    // A restart of the browser's graphics takes the canvas away, and gives it back blank.
+    element.on_contextlost(_ => on.show(false))
+    element.on_contextrestored(_ => repaint())
   }
 
-  task repaint {
+  task keep_painted {
     restart on drawing, @surface, @pixels_wide
 
-    paint(@surface else return, drawing, @pixels_wide)
+    repaint()
   }
 
   <canvas
@@ -36,13 +42,14 @@ pub view Canvas(drawing: Drawing, on.measure: Size, ...canvas) {
   ></canvas>
 }
 
-pub fn paint(surface: HTMLCanvasElement, drawing: Drawing, pixels_wide: Int) {
+// Returns false if the browser can't draw just now.
+pub fn paint(surface: HTMLCanvasElement, drawing: Drawing, pixels_wide: Int) -> Bool {
   scale = F64(pixels_wide) / F64(drawing.width)
 
   // Setting the size also wipes the canvas.
   surface.width = pixels_wide
   surface.height = pixels_wide * drawing.height / drawing.width
-  pen = surface.get_context("2d") else return
+  pen = surface.get_context("2d") else return false
   pen.scale(scale, scale)
   pen.line_join = :round
   pen.line_cap = :round
@@ -61,4 +68,6 @@ pub fn paint(surface: HTMLCanvasElement, drawing: Drawing, pixels_wide: Int) {
       pen.fill(path)
     }
   }
+
+  not (pen.supports("isContextLost") and pen.is_context_lost())
 }

@@ -58,6 +58,7 @@ table cause(reason: Reason) -> Str {
   :away    => "You were away"
   :resized => "The picture changed size"
   :stalled => "The device fell behind"
+  :lost    => "The picture was lost"
 }
 
 view Buttons() {

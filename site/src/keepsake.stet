@@ -24,8 +24,8 @@ pub action save(picture: Drawing, name: Text) {
   skip if running
 
   surface = document.create_element("canvas")
-  canvas.paint(surface, with_dot(picture), pixels_wide)
-  if await surface.blob("image/png") is some(blob) {
+  is_painted = canvas.paint(surface, with_dot(picture), pixels_wide)
+  if is_painted and await surface.blob("image/png") is some(blob) {
     Files.download(File([blob], "{name}.png", type: "image/png"))
   } else {
     toasts.show("This browser couldn't make the picture.", kind: :error)

@@ -18,7 +18,7 @@ pub type Subject = trial(Trial) | landscape(Scene)
 pub type Order = Text
 
 // Why a step was spoiled.
-pub type Reason = away | resized | stalled
+pub type Reason = away | resized | stalled | lost
 
 // A way of holding a landscape, to bring its paint back. A pointer is a finger or the mouse.
 pub type Hold = arrow | pointer(id: Int)
@@ -49,6 +49,7 @@ pub type Session {
   pub readonly swatch: Swatch = Swatch(),
   behind_ms: Int = 0,
   widths: Widths = Widths {},
+  has_picture: Bool = true,
   holds: Set<Hold> = Set(),
 }
   claim @behind_ms >= 0
@@ -106,6 +107,9 @@ pub type Session {
       @widths.least <= old @widths.least and @widths.most >= old @widths.most
     }
   }
+  // Nor do they go on without their picture, which is there only when the canvas says so.
+  claim if @screen is :staring(_) | :matching(_) and @queued is none { @has_picture }
+  claim every method except [note_picture] { @has_picture == old @has_picture }
   // Whatever is pressed, a step that has been called off never leads on to the next one.
   claim every method {
     if is_called_off(old self) {
@@ -166,7 +170,7 @@ pub fn Screen.shows_landscape(self) -> Bool { self is :staring(:landscape(_)) or
 fn Screen.pause_for(self, reason: Reason) -> Screen? {
   is_spoiled = match reason {
     :away => self is :resting(_) | :staring(_) | :matching(_)
-    :resized => self is :staring(_) | :matching(_)
+    :resized | :lost => self is :staring(_) | :matching(_)
     :stalled => self is :staring(:trial(_)) | :matching(_)
   }
 
@@ -225,7 +229,8 @@ pub fn Session.advance(edit self, gap_ms: Size, saved: [Match]) {
   claim if old @age_ms < 500 { step_of(self) == waited }
   claim if queued is none {
     step_of(self) == match old @screen {
-      :resting(subject) if old @age_ms >= 8000 => put_up(:staring(subject), saved)
+      :resting(subject) if old @age_ms >= 8000 =>
+        put_up(if old @has_picture { :staring(subject) } else { :paused(subject, :lost) }, saved)
       :staring(:trial(trial)) if old @age_ms >= 15_000 => put_up(:matching(trial), saved)
       :staring(:landscape(scene)) if old @age_ms >= 20_000 =>
         put_up(:blooming(scene), old @painted_for)
@@ -301,6 +306,7 @@ fn Session.due(self, saved: [Match]) -> Screen? {
   match @screen {
     :blooming(scene) if not @holds.is_empty() => :topping_up(scene)
     :topping_up(scene) if @holds.is_empty() => :blooming(scene)
+    :resting(subject) if @age_ms >= rest_ms and not @has_picture => :paused(subject, :lost)
     else => if @age_ms < (try @screen.duration_ms()) { none } else { @screen.successor() }
   }
 }
@@ -374,7 +380,7 @@ pub fn Session.upcoming(self) -> Screen { @queued else @screen }
 // has been left still gets frames.
 pub fn Session.interrupt(edit self, reason: Reason) {
   claim @queued == match (old @queued, @screen, reason) {
-    (none, :resting(subject), :away) | (none, :staring(subject), :away | :resized) =>
+    (none, :resting(subject), :away) | (none, :staring(subject), :away | :resized | :lost) =>
       some(Screen.paused(subject, reason))
     (some(:resting(subject)), _, :away) => some(Screen.paused(subject, reason))
     (none, :staring(:trial(trial)) | :matching(trial), _) =>
@@ -387,7 +393,7 @@ pub fn Session.interrupt(edit self, reason: Reason) {
   claim if reason is :away { @queued is not some(:resting(_)) }
   claim if @screen is :matching(_) { is_called_off(self) or old @queued is some(:reviewing(_, _)) }
 
-  // Going away lets go of the picture, and a resize or a stall doesn't.
+  // Going away lets go of the picture, and no other reason does.
   claim if reason is :away { @holds.is_empty() } else { @holds == old @holds }
 
   if @upcoming().pause_for(reason) is some(pause) { @queued = pause }
@@ -409,6 +415,19 @@ pub fn Session.resize(edit self, width: Size) {
 
   if width * 100 < @widths.most * 95 or width * 100 > @widths.least * 105 { @interrupt(:resized) }
   @widths = Widths { now: width, least: min(@widths.least, width), most: max(@widths.most, width) }
+}
+
+// Takes word of whether the picture is on the screen. A browser wipes it when its graphics restart.
+pub fn Session.note_picture(edit self, is_there: Bool) {
+  claim @has_picture == is_there
+  claim @queued == match (old @queued, @screen) {
+    (none, :staring(subject)) if not is_there => some(Screen.paused(subject, :lost))
+    (none, :matching(trial)) if not is_there => some(Screen.paused(:trial(trial), :lost))
+    else => old @queued
+  }
+
+  if not is_there { @interrupt(:lost) }
+  @has_picture = is_there
 }
 
 // The match to store. There's none once another screen has been asked for, so it's stored once.

@@ -73,6 +73,18 @@ test "an interruption doesn't lose a fade that has been marked" {
   expect session.screen == :reviewing(coral, 3000)
 }
 
+test "a rest goes on without its picture, and leads to a stare only if that's back in time" {
+  (is_back, next) =
+    each((true, Screen.staring(:trial(coral))), (false, Screen.paused(:trial(coral), :lost)))
+  var session = Session(:resting(:trial(coral)), [])
+  session.note_picture(false)
+  run(edit session, 8000)
+  expect session.screen == :resting(:trial(coral))
+  session.note_picture(is_back)
+  run(edit session, 100)
+  expect session.screen == next
+}
+
 type Move = wait(u8) | begin_coral | begin_green | leave | mark | interrupt | resize(u8)
 
 // This keeps a clock of its own, and judges the session only by what it shows.
@@ -114,7 +126,7 @@ test "a check keeps its run through a pause, and its match is marked as a check"
   var session = Session(:resting(:trial(check)), [])
   run(edit session, 24_000)
   var interrupted = copy session
-  interrupted.interrupt(each(Reason.away, Reason.resized, Reason.stalled))
+  interrupted.interrupt(each(Reason.away, Reason.resized, Reason.stalled, Reason.lost))
   expect interrupted.upcoming() is :paused(subject, _) and subject == :trial(check)
   session.mark_fade(0)
   run(edit session, 600)

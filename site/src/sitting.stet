@@ -127,6 +127,8 @@ pub fn leave() {
 
 pub fn resize_picture(width: Size) { @session.resize(width) }
 
+pub fn note_picture(is_there: Bool) { @session.note_picture(is_there) }
+
 pub fn aim_swatch(a: F64, b: F64) { @session.aim_swatch(a, b) }
 
 pub fn nudge_swatch(a: F64, b: F64) { @session.nudge_swatch(a, b) }

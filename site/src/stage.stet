@@ -119,6 +119,7 @@ view Field() {
       drawing={@drawing}
       aria-label={description_of(sitting.screen)}
       on.measure={sitting.resize_picture(value)}
+      on.show={sitting.note_picture(value)}
     />
     <Dot/>
   </div>
