@@ -228,3 +228,17 @@ test "a rest that has been asked for doesn't begin once the window has been left
   wait(30s)
   expect_paused(tab, away)
 }
+
+test "spreading two fingers on the words pauses a stare" {
+  tab = open_page(has_touch: true)
+  tab.resize(390, 800)
+  tab.click("Find my ghost colors")
+  reach(tab, "Keep your eyes on the dot")
+  words = css("footer")
+  tab.finger_down(words, 145.0, 30.0)
+  tab.finger_down(words, 245.0, 30.0, finger: 2)
+  tab.finger_move(words, 95.0, 30.0)
+  tab.finger_move(words, 295.0, 30.0, finger: 2)
+  wait(1s)
+  expect_paused(tab, resized)
+}
