@@ -4,6 +4,23 @@ import chromium
 
 RESIZED = "Paused. The picture changed size, so this one will start again from its rest."
 REST, STARE, GHOST = "Rest your eyes", "Keep your eyes on the dot", "Match the ghost"
+MARKED, GRAY = "It lasted", "Keep looking at the dot"
+TRIAL, VIEWING = "more ghosts", "Watch it bloom"
+
+STEPS = [
+    (TRIAL, STARE, True),
+    (TRIAL, GHOST, True),
+    (VIEWING, STARE, True),
+    (TRIAL, REST, False),
+    (TRIAL, MARKED, False),
+    (VIEWING, GRAY, False),
+]
+
+# The picture is as wide as these windows. Each run has one's width and the zoom, as they change.
+RUNS = [
+    [(800, 1.5), (800, 1.46), (800, 1.41)],
+    [(800, 1), (824, 1), (824, 1.03)],
+]
 
 # The page hears of a new size at the browser's next real frame, and before this observer does.
 SETTLE = "new Promise(resolve => new ResizeObserver(resolve).observe(document.body))"
@@ -25,7 +42,7 @@ def expect_step(tab, expected, after):
 
 
 def check_trackpad(tab):
-    tab.click("Find my ghost colors")
+    tab.click(TRIAL)
     tab.reach(STARE)
     pinch_to(tab, 1.03)
     expect_step(tab, STARE, "a pinch to 103%")
@@ -37,8 +54,35 @@ def check_trackpad(tab):
     expect_step(tab, GHOST, "a whole stare at 150%")
 
 
+def go_to(tab, subject, step):
+    tab.click("Stop")
+    tab.reach("Painted for")
+    tab.click(subject)
+    tab.reach(REST)
+    if step == MARKED:
+        tab.reach(GHOST)
+        tab.press(" ")
+    tab.reach(step)
+
+
+def check_every_step(tab):
+    """Goes by how wide the picture is on the screen, whatever has made it so."""
+    for subject, step, is_fitted in STEPS:
+        for run in RUNS:
+            widths = []
+            for window_width, scale in run:
+                tab.resize(window_width, 1000)
+                pinch_to(tab, scale)
+                if not widths:
+                    go_to(tab, subject, step)
+                widths.append(window_width * scale)
+                is_spoiled = is_fitted and max(widths) > 1.05 * min(widths)
+                expect_step(tab, RESIZED if is_spoiled else step, f'widths of {widths} on "{step}"')
+
+
 with chromium.tabs() as open_tab:
-    tab = open_tab()
+    tab = open_tab(chromium.SLIP)
     tab.resize(1280, 800)
-    tab.reach("Colors That Are")
+    tab.reach("Painted for")
     check_trackpad(tab)
+    check_every_step(tab)
