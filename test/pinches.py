@@ -30,6 +30,16 @@ def pinch_to(tab, scale):
     factor = scale / tab.run("visualViewport.scale")["value"]
     gesture = {"x": 100, "y": 100, "scaleFactor": factor, "gestureSourceType": "mouse"}
     tab.call("Input.synthesizePinchGesture", **gesture)
+    expect_zoom(tab, scale)
+
+
+# This sets the zoom that a pinch would. After a real one of under 5%, Chromium springs back.
+def zoom_to(tab, scale):
+    tab.call("Emulation.setPageScaleFactor", pageScaleFactor=scale)
+    expect_zoom(tab, scale)
+
+
+def expect_zoom(tab, scale):
     tab.run(SETTLE)
     assert abs(tab.run("visualViewport.scale")["value"] - scale) < 0.01, "The page didn't zoom."
 
@@ -44,7 +54,7 @@ def expect_step(tab, expected, after):
 def check_trackpad(tab):
     tab.click(TRIAL)
     tab.reach(STARE)
-    pinch_to(tab, 1.03)
+    zoom_to(tab, 1.03)
     expect_step(tab, STARE, "a pinch to 103%")
     tab.wait(7)
     pinch_to(tab, 1.5)
@@ -72,7 +82,8 @@ def check_every_step(tab):
             widths = []
             for window_width, scale in run:
                 tab.resize(window_width, 1000)
-                pinch_to(tab, scale)
+                tab.run(SETTLE)
+                zoom_to(tab, scale)
                 if not widths:
                     go_to(tab, subject, step)
                 widths.append(window_width * scale)

@@ -3,14 +3,17 @@ import browser
 import ./drawing { Drawing }
 
 // Its width is set by CSS, and it has as many pixels as that calls for. `on.measure` hears how
-// many of the screen's pixels that is, across. `on.show` hears whether the drawing is on it.
+// many of the screen's pixels it covers, across. `on.show` hears whether the drawing is on it.
 pub view Canvas(drawing: Drawing, on.measure: Size, on.show: Bool, ...canvas) {
   var surface: HTMLCanvasElement? = none
   var pixels_wide = 0
 
   fn measure(element: HTMLCanvasElement) {
-    @pixels_wide = (F64(element.client_width) * window.device_pixel_ratio).to_int_clamped()
-    on.measure(@pixels_wide)
+    width = F64(element.client_width) * window.device_pixel_ratio
+    @pixels_wide = width.to_int_clamped()
+
+    // A pinch magnifies the pixels that it has.
+    on.measure((width * (window.visual_viewport?.scale else 1.0)).to_int_clamped())
   }
 
   fn repaint() { on.show(paint(@surface else return, drawing, @pixels_wide)) }
@@ -22,6 +25,7 @@ pub view Canvas(drawing: Drawing, on.measure: Size, on.show: Bool, ...canvas) {
 
     // Zooming can change its size on the screen, and leave its size in CSS as it was.
     window.on_resize(_ => measure(element))
+    if window.visual_viewport is some(viewport) { viewport.on_resize(_ => measure(element)) }
 
     // A restart of the browser's graphics takes the canvas away, and gives it back blank.
     element.on_contextlost(_ => on.show(false))
