@@ -1,0 +1,35 @@
+#!/usr/bin/env python3
+"""Checks that the studio's color codes are whole. A page test can't see where a line breaks."""
+import sys
+
+import chromium
+
+# A table puts dots after whatever runs into a cell's padding.
+FAULTS = """{
+  const page = document.documentElement, samples = [...document.querySelectorAll('.sample')]
+  const faults = samples.map(sample => {
+    const code = new Range(), cell = sample.closest('td'), box = cell.getBoundingClientRect()
+    code.selectNode(sample.lastChild)
+    const lines = code.getClientRects()
+    const edge = box.right - parseFloat(getComputedStyle(cell).paddingRight)
+    if (lines.length != 1) return `${code} is on ${lines.length} lines`
+    if (lines[0].right > edge + 0.01) return `${code} runs out of its cell`
+  })
+  if (samples.length == 0) faults.push('there are no codes')
+  if (page.scrollWidth > page.clientWidth) faults.push('the page scrolls sideways')
+  faults.find(Boolean) ?? ''
+}"""
+
+
+def find_faults(tab, widths):
+    tab.reach("Painted for")
+    for width in widths:
+        tab.resize(width, 800)
+        if fault := tab.run(FAULTS)["value"]:
+            yield f"At a width of {width}, {fault}."
+
+
+with chromium.tabs() as open_tab:
+    faults = list(find_faults(open_tab(chromium.SLIP), [320, 360, 1025, 1060]))
+
+sys.exit("\n".join(faults) or 0)
