@@ -20,6 +20,12 @@ FAULTS = """{
   faults.find(Boolean) ?? ''
 }"""
 
+LONGEST_WORDS = """
+const notebook = JSON.parse(localStorage.notebook)
+notebook.matches.push({stared_at: rgb(0x123456), ghost: rgb(0xd999ac), fade_ms: 60000})
+localStorage.notebook = JSON.stringify(notebook)
+"""
+
 
 def find_faults(tab, widths):
     tab.reach("Painted for")
@@ -30,6 +36,12 @@ def find_faults(tab, widths):
 
 
 with chromium.tabs() as open_tab:
-    faults = list(find_faults(open_tab(chromium.SLIP), [320, 360, 1025, 1060]))
+    faults = list(find_faults(open_tab(chromium.SLIP), [*range(320, 1400), 1920, 3840]))
+
+    # A touch screen has larger buttons, and its scroll bars take no room.
+    tab = open_tab(chromium.SLIP + LONGEST_WORDS)
+    tab.call("Emulation.setTouchEmulationEnabled", enabled=True)
+    tab.call("Emulation.setScrollbarsHidden", hidden=True)
+    faults += find_faults(tab, range(320, 1400, 5))
 
 sys.exit("\n".join(faults) or 0)
