@@ -27,10 +27,10 @@ button.large {
   }
 }
 
-/* A part of the studio, with a few words beside a table. */
+/* A part of the studio, with a few words beside a table. Under 600px, the paints' would scroll. */
 .ledger {
   display: grid;
-  grid-template-columns: 18rem minmax(0, 1fr);
+  grid-template-columns: minmax(0, 18rem) minmax(600px, 1fr);
   align-items: start;
   gap: 1.5rem 3rem;
   margin-top: 2rem;

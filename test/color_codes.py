@@ -16,7 +16,9 @@ FAULTS = """{
     if (lines[0].right > edge + 0.01) return `${code} runs out of its cell`
   })
   if (samples.length == 0) faults.push('there are no codes')
-  if (page.scrollWidth > page.clientWidth) faults.push('the page scrolls sideways')
+  for (const box of [page, ...document.querySelectorAll('.data-table')]) {
+    if (box.scrollWidth > box.clientWidth) faults.push(`a ${box.tagName} scrolls sideways`)
+  }
   faults.find(Boolean) ?? ''
 }"""
 
