@@ -64,17 +64,17 @@ pub fn guard_focus(stage: HTMLElement) {
   stage.on_mousedown(event => {
     event.prevent_default()
     is_drag = event.button == 0 and is_within(event, ".field, .pad")
-    if is_drag or not stage.contains(document.active_element) { stage.focus() }
+    if is_drag or not stage.contains(document.active_element) { give_focus(stage) }
   })
 
   stage.on_click(event => {
-    if is_within(event, "footer button") and sitting.is_moving_on { stage.focus() }
+    if is_within(event, "footer button") and sitting.is_moving_on { give_focus(stage) }
   })
 
   // A long press takes the focus with no event that could be refused.
   stage.on_focusin(event => {
     if is_within(event, "button:active") {
-      (event.related_target?.as<HTMLElement>() else stage).focus()
+      give_focus(event.related_target?.as<HTMLElement>() else stage)
     }
   })
 }
@@ -87,6 +87,9 @@ task guard_focus_from_repeats {
 
   await until false
 }
+
+// Scrolling would move the dot of a stage that's zoomed.
+fn give_focus(element: HTMLElement) { element.focus(prevent_scroll: true) }
 
 fn is_within(event: Event, selector: Literal) -> Bool {
   event.target?.as<Element>()?.closest(selector) is not none
