@@ -198,3 +198,26 @@ test "a press that's answered gives Space back to the stage, wherever the focus 
   tab.press("space")
   expect saved_matches(tab).size == 1
 }
+
+test "a finger that's lifted after its screen has gone presses nothing on the next" {
+  set_time_limit(120s)
+  tab = open_page(matches: slip, has_touch: true)
+  button = tab.bounding_box("Watch it bloom")
+  tab.click("Watch it bloom")
+  reach(tab, "Keep looking at the dot")
+  box = tab.bounding_box(picture)
+  tab.finger_down(picture, button.x + 20.0 - box.x, button.y + 20.0 - box.y)
+  tab.press("escape")
+  reach(tab, "Painted for your eyes")
+  tab.finger_up()
+  wait(1s)
+  expect heading(tab) == "Painted for your eyes" and tab.is_focused(css("main"))
+
+  tab.tap("Match 6 more ghosts")
+  reach(tab, "Match the ghost")
+  tab.finger_down("It has faded", 20.0, 20.0)
+  helpers.mark_fade(tab)
+  tab.finger_up()
+  wait(1s)
+  expect heading(tab).starts_with("It lasted") and saved_matches(tab) == slip
+}
