@@ -7,6 +7,9 @@ data Tap { button: HTMLElement, is_alone: Bool = true }
 
 var taps = Map<Int, Tap>()
 
+// What the latest press came down on, if that was a finger's on the stage.
+var touched: Element? = none
+
 // A browser clicks only for a finger that's alone on the screen, so this clicks for the others. It
 // goes by touch events, since pointer events stop once any finger has slid over the words.
 pub fn answer_every_finger(stage: HTMLElement) {
@@ -56,6 +59,29 @@ action click(button: HTMLElement) {
   overlap if running
 
   await button.click()
+}
+
+// A lone finger clicks whatever is under it when it lifts, even if what it came down on has gone.
+task ignore_leftover_finger {
+  window.on_pointerdown(event => {
+    is_on_stage = event.pointer_type == "touch" and is_within(event, ".stage")
+    @touched = if is_on_stage { event.target?.as<Element>() } else { none }
+  })
+
+  window.on_mousedown(event => if is_leftover() { refuse(event) }, capture: true)
+  window.on_click(
+    event => if is_leftover() and event.pointer_type == "touch" { refuse(event) },
+    capture: true,
+  )
+
+  await until false
+}
+
+fn is_leftover() -> Bool { @touched is some(touched) and not touched.is_connected }
+
+fn refuse(event: Event) {
+  event.prevent_default()
+  event.stop_propagation()
 }
 
 // A browser gives the focus, and so Space, to whatever is pressed, even if the page ignores that
