@@ -1,5 +1,7 @@
 # Reviews
 
+Bugs 1 to 5 have since been mended. Bug 6 and the points for the owner stand.
+
 ## 2027-01-09, at c2ef3b9
 
 I drove the built page in headless Chromium with its own mouse, key and touch input, mostly in real time. No real phone or trackpad was used.
