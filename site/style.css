@@ -27,7 +27,7 @@ button.large {
   }
 }
 
-/* A part of the studio, with a few words beside a table. Under 600px, the paints' would scroll. */
+/* A part of the studio, with a few words beside a table. The paints' table needs 600px. */
 .ledger {
   display: grid;
   grid-template-columns: minmax(0, 18rem) minmax(600px, 1fr);

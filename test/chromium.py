@@ -92,7 +92,8 @@ class Tab:
         """A canvas's color at a fraction of its width and height."""
         pixel = self.run(f"""{{
           const it = document.querySelector({json.dumps(canvas)})
-          it.getContext('2d').getImageData(it.width * {across}, it.height * {down}, 1, 1).data.join()
+          const [x, y] = [it.width * {across}, it.height * {down}]
+          it.getContext('2d').getImageData(x, y, 1, 1).data.join()
         }}""")
         return "#" + bytes(map(int, pixel["value"].split(",")))[:3].hex()
 
