@@ -1,6 +1,10 @@
 import test_tabs { BrowserTab, css, role, wait }
 import ./color
-import ./helpers { heading, mark_fade, open_page, patch_color, reach, saved_matches, swatch_color }
+import ./headings
+import ./helpers {
+  color_in, heading, home_button, mark_fade, open_first_ghost, open_page, patch_color, reach,
+  saved_matches, skewed_matches, swatch_color,
+}
 
 with test_tabs
 
@@ -10,18 +14,18 @@ test "a whole round stores six different colors, each with its own ghost" {
   tab.click("Find my ghost colors")
   var seen = List<(color.Rgb?, color.Rgb?)>()
   for number in 1..=6 {
-    reach(tab, "Rest your eyes")
+    reach(tab, headings.rest)
     expect tab.is_visible("Ghost {number} of 6") and patch_color(tab) is none
-    reach(tab, "Keep your eyes on the dot")
+    reach(tab, headings.stare)
     stared_at = patch_color(tab)
-    reach(tab, "Match the ghost")
+    reach(tab, headings.ghost)
     for _ in 0..number { tab.press("up") }
     mark_fade(tab)
     seen.push((stared_at, swatch_color(tab)))
     tab.press("space")
   }
 
-  reach(tab, "Painted for your eyes")
+  reach(tab, headings.studio)
   expect saved_matches(tab).map(it => (some(it.stared_at), some(it.ghost))) == seen
   expect Set.of(seen.map(it => it.0)).size == 6
 }
@@ -29,21 +33,20 @@ test "a whole round stores six different colors, each with its own ghost" {
 test "someone in a hurry can watch a landscape that's painted for typical eyes" {
   tab = open_page()
   tab.click("Just show me")
-  reach(tab, "Painted for typical eyes")
+  reach(tab, headings.typical_studio)
   tab.click("Watch it bloom")
-  reach(tab, "There's no color in this picture")
+  reach(tab, headings.bloomed)
   tab.click("Watch again")
-  reach(tab, "Rest your eyes")
+  reach(tab, headings.rest)
   tab.click("Stop")
-  reach(tab, "Painted for typical eyes")
-  tab.click("Colors That Are Not There")
-  reach(tab, "Colors That Are Not There")
+  reach(tab, headings.typical_studio)
+  tab.click(home_button)
+  reach(tab, headings.welcome)
 }
 
 test "the first screen's slices are painted, gray and predicted" {
   tab = open_page()
-  skies =
-    [1, 2, 3].map(n => helpers.color_in(tab, css(".slices canvas:nth-child({n})"), 0.01, 0.01))
+  skies = [1, 2, 3].map(n => color_in(tab, css(".slices canvas:nth-child({n})"), 0.01, 0.01))
   [some(painted), some(gray), some(predicted)] = skies else panic("a slice is bare")
   expect painted.red > painted.blue and gray.red == gray.blue and predicted.red < predicted.blue
 }
@@ -52,7 +55,7 @@ test "a notebook that can't be read counts as empty" {
   tab = open_page()
   tab.store(:local, "notebook", `{"matches":[{"stared_at":{"red":300}}]}`)
   tab.reload()
-  expect heading(tab) == "Colors That Are Not There" and tab.is_visible("Find my ghost colors")
+  expect heading(tab) == headings.welcome and tab.is_visible("Find my ghost colors")
 }
 
 test "the first screen says that the notebook couldn't be read, until there's a new one" {
@@ -63,21 +66,21 @@ test "the first screen says that the notebook couldn't be read, until there's a 
   tab.reload()
   expect tab.is_visible(unreadable)
   tab.click("Find my ghost colors")
-  reach(tab, "Match the ghost")
+  reach(tab, headings.ghost)
   mark_fade(tab)
   tab.click("I saw no color")
   expect saved_matches(tab).size == 1
   expect tab.stored(:local, "notebook.unread") == `{"matches":[{"stared_at":`
-  reach(tab, "Rest your eyes")
+  reach(tab, headings.rest)
   tab.click("Stop")
-  reach(tab, "Painted for your eyes")
-  tab.click("Colors That Are Not There")
-  reach(tab, "Colors That Are Not There")
+  reach(tab, headings.studio)
+  tab.click(home_button)
+  reach(tab, headings.welcome)
   expect not tab.is_visible(unreadable)
 }
 
 test "a round goes on when the browser has no room to save it" {
-  tab = helpers.open_first_ghost()
+  tab = open_first_ghost()
   tab.set_storage_full(true)
   mark_fade(tab)
   tab.press("space")
@@ -95,17 +98,17 @@ fn expect_inside(tab: BrowserTab, target: Str, width: Int, height: Int) {
 test "the page fits a phone either way up, and the dot keeps still" {
   set_time_limit(120s)
   (width, height) = each((360, 640), (740, 340))
-  tab = open_page(matches: helpers.skewed_matches(2))
+  tab = open_page(matches: skewed_matches(2))
   tab.resize(width, height)
   expect not tab.overflows_horizontally(css("html"))
-  tab.click("Colors That Are Not There")
-  reach(tab, "Colors That Are Not There")
+  tab.click(home_button)
+  reach(tab, headings.welcome)
   expect not tab.overflows_horizontally(css("html"))
 
   tab.click("Match more ghosts")
-  reach(tab, "Keep your eyes on the dot")
+  reach(tab, headings.stare)
   dot = tab.bounding_box(css(".dot"))
-  reach(tab, "Match the ghost")
+  reach(tab, headings.ghost)
   expect tab.bounding_box(css(".dot")) == dot
   expect_inside(tab, css("button, canvas, h1, p"), width, height)
   tab.press("left")
@@ -115,7 +118,7 @@ test "the page fits a phone either way up, and the dot keeps still" {
 
 test "random use doesn't break the page" {
   set_time_limit(120s)
-  open_page(matches: helpers.skewed_matches(each(0, 5))).run_random_steps(40)
+  open_page(matches: skewed_matches(each(0, 5))).run_random_steps(40)
 }
 
 test "on a phone, Just show me shows the landscape" {
@@ -123,24 +126,23 @@ test "on a phone, Just show me shows the landscape" {
   tab.resize(360, 640)
   tab.scroll_by(css("h1"), 0.0, 350.0)
   tab.click("Just show me")
-  reach(tab, "Painted for typical eyes")
+  reach(tab, headings.typical_studio)
   expect_inside(tab, css(".easel"), 360, 640)
 }
 
 test "every way from one screen to another arrives at its top" {
   set_time_limit(120s)
   (width, height) = each((360, 640), (740, 340))
-  tab = open_page(matches: helpers.skewed_matches(6))
+  tab = open_page(matches: skewed_matches(6))
   tab.resize(width, height)
-  home = "Colors That Are Not There"
   for (button, title) in [
-    (home, home),
-    ("My landscapes", "Painted for your eyes"),
-    ("Watch it bloom", "Rest your eyes"),
-    ("Stop", "Painted for your eyes"),
-    (home, home),
-    ("Match more ghosts", "Rest your eyes"),
-    ("Stop", "Painted for your eyes"),
+    (home_button, headings.welcome),
+    ("My landscapes", headings.studio),
+    ("Watch it bloom", headings.rest),
+    ("Stop", headings.studio),
+    (home_button, headings.welcome),
+    ("Match more ghosts", headings.rest),
+    ("Stop", headings.studio),
   ] {
     tab.focus(role(:button, button))
     tab.scroll_by(css("h1"), 0.0, 300.0)

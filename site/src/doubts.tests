@@ -2,9 +2,10 @@
 import test_tabs { BrowserTab, css, in_row, open_tab, wait }
 import ./color { Rgb }
 import ./eyes { Match }
+import ./headings
 import ./helpers {
-  color_in, heading, larch, odd_rows, offered_check, open_page, reach, saved_matches, slip,
-  with_ghost,
+  color_in, expect_steady, heading, home_button, larch, odd_rows, offered_check, open_page, reach,
+  save_matches, saved_matches, sky_color, slip, with_ghost,
 }
 
 with test_tabs
@@ -19,9 +20,9 @@ const vouched_slip = slip[..2] + [Match { ..slip[2], is_vouched: true }] + slip[
 // Watches a bloom, and comes back to the studio.
 fn expect_peace(tab: BrowserTab, peace: Duration) {
   tab.click("Watch it bloom")
-  reach(tab, "Keep looking at the dot")
+  reach(tab, headings.gray)
   wait(peace - 1s)
-  expect heading(tab) == "Keep looking at the dot"
+  expect heading(tab) == headings.gray
   wait(600ms)
   tab.click("See the prediction")
   wait(1s)
@@ -66,12 +67,12 @@ fn all_that_is_learned(matches: [Match]) -> (List<Text>, List<Rgb?>) {
   table = paints_table(tab)
   var colors = colors_down(tab, ".easel canvas") + colors_down(tab, ".wheel")
   tab.click("Watch it bloom")
-  reach(tab, "Keep your eyes on the dot")
+  reach(tab, headings.stare)
   colors += colors_down(tab, ".field canvas")
   tab.click("Stop")
-  reach(tab, "Painted for your eyes")
-  tab.click("Colors That Are Not There")
-  reach(tab, "Colors That Are Not There")
+  reach(tab, headings.studio)
+  tab.click(home_button)
+  reach(tab, headings.welcome)
   colors += colors_down(tab, ".slices canvas:first-child") + colors_down(tab, ".slices .last")
   tab.close()
   (table, colors)
@@ -86,11 +87,11 @@ test "if no match counts, the page paints for typical eyes, and says why" {
   set_time_limit(120s)
   tab = open_page()
   tab.click("Just show me")
-  reach(tab, "Painted for typical eyes")
+  reach(tab, headings.typical_studio)
   typical = paints_table(tab)
-  helpers.save_matches(tab, slip.map(it => with_ghost(it, 0xd999ac)))
+  save_matches(tab, slip.map(it => with_ghost(it, 0xd999ac)))
   tab.reload()
-  expect heading(tab) == "Painted for typical eyes" and paints_table(tab) == typical
+  expect heading(tab) == headings.typical_studio and paints_table(tab) == typical
   expect tab.texts(css("aside p")) == [
     "Your matches disagree with each other, so all 6 were left out, and these colors are a guess.",
   ]
@@ -112,7 +113,7 @@ test "the list's words change at just over 50 from the usual ghost, and 30 from 
 
   tab = open_page(matches: slip)
   for (ghosts, words) in cases {
-    helpers.save_matches(tab, unseen + ghosts.map(ghost => with_ghost(slip[2], ghost)))
+    save_matches(tab, unseen + ghosts.map(ghost => with_ghost(slip[2], ghost)))
     wait(1s)
     expect odd_rows(tab) == words
   }
@@ -184,10 +185,10 @@ test "changing one's mind quickly changes the studio at most twice a second" {
   set_time_limit(120s)
   tab = open_page(matches: slip)
   tab.focus("Use it anyway")
-  helpers.expect_steady(
+  expect_steady(
     tab,
     _ => tab.press("enter"),
-    () => (helpers.sky_color(tab), color_in(tab, css(".wheel"), 0.5, 0.83), tab.texts(css("main"))),
+    () => (sky_color(tab), color_in(tab, css(".wheel"), 0.5, 0.83), tab.texts(css("main"))),
   )
 }
 

@@ -1,6 +1,10 @@
 import test_tabs { css, in_row, open_tab, role, wait }
 import ./color { Tint, hex }
-import ./helpers { color_in, open_page, saved_matches, skewed_matches, sky_color }
+import ./headings
+import ./helpers {
+  color_in, expect_steady, home_button, open_page, reach, save_matches, saved_matches,
+  skewed_matches, sky_color,
+}
 
 with test_tabs
 
@@ -66,7 +70,7 @@ test "starting over asks first, and then repaints for typical eyes" {
   tab.click("Forget them")
   wait(1s)
   expect saved_matches(tab).is_empty() and sky_color(tab) != own_sky
-  expect tab.is_visible("Painted for typical eyes")
+  expect tab.is_visible(headings.typical_studio)
   expect tab.is_visible("Your matches will be listed here.")
 }
 
@@ -93,7 +97,7 @@ test "two tabs that both remove a match keep each other's changes" {
 
 test "removing a match that another tab has already removed offers no Undo to store it twice" {
   tab = open_page(matches: skewed_matches(4))
-  helpers.save_matches(tab, skewed_matches(3), is_heard: false)
+  save_matches(tab, skewed_matches(3), is_heard: false)
   tab.click("Remove match 4")
   wait(1s)
   expect not tab.is_visible("Undo") and tab.count(rows) == 3
@@ -135,7 +139,7 @@ test "pressing quickly reorders or shortens the list at most twice a second" {
   set_time_limit(120s)
   tab = open_page(matches: skewed_matches(12))
   tab.focus(each("It lasted", "Remove match 1"))
-  helpers.expect_steady(tab, _ => tab.press("enter"), () => tab.texts(rows))
+  expect_steady(tab, _ => tab.press("enter"), () => tab.texts(rows))
 }
 
 test "a second press on a row that's about to go removes nothing unseen" {
@@ -185,9 +189,9 @@ test "a question that's asked as a viewing begins isn't there afterward" {
   wait(100ms)
   tab.click("Watch it bloom")
   tab.click("Start over with new eyes")
-  helpers.reach(tab, "Rest your eyes")
+  reach(tab, headings.rest)
   tab.press("escape")
-  helpers.reach(tab, "Painted for your eyes")
+  reach(tab, headings.studio)
   expect not tab.is_visible("Forget every match?") and saved_matches(tab).size == 1
   tab.click("Start over with new eyes")
   expect tab.is_visible("Forget every match?")
@@ -198,7 +202,7 @@ test "whichever way the studio is left, it comes back with no question, and can 
   (way_out, way_back) = each(
     ("Watch it bloom", "Stop"),
     ("Match 5 more ghosts", "Stop"),
-    ("Colors That Are Not There", "My landscapes"),
+    (home_button, "My landscapes"),
   )
 
   tab = open_page(matches: skewed_matches(1))
@@ -210,7 +214,7 @@ test "whichever way the studio is left, it comes back with no question, and can 
   wait(each(1s, 10s))
   expect tab.count(css("dialog[open]")) == 0
   tab.click(way_back)
-  helpers.reach(tab, "Painted for your eyes")
+  reach(tab, headings.studio)
   expect tab.count(css("dialog[open]")) == 0 and saved_matches(tab).size == 1
 
   // A studio that's only repainted keeps its question.

@@ -2,8 +2,12 @@
 import json { Json }
 import test_tabs { BrowserTab, becomes_true, css, in_row, open_blank_tab, wait }
 import ./color { Rgb, Tint, hex }
+import ./headings
 import ./trials
 import ./eyes { Match }
+
+// The studio's button that leads back to the first screen.
+pub const home_button = "Colors That Are Not There"
 
 data Saved { matches: List<Match> }
 Saved is Json
@@ -54,7 +58,7 @@ pub fn saved_ghosts(tab: BrowserTab) -> List<Rgb> { saved_matches(tab).map(it =>
 pub fn open_first_ghost() -> BrowserTab {
   tab = open_page()
   tab.click("Find my ghost colors")
-  reach(tab, "Match the ghost")
+  reach(tab, headings.ghost)
   tab
 }
 

@@ -2,6 +2,7 @@
 import random
 import test_tabs { BoundingBox, BrowserTab, becomes_true, css, wait }
 import ./color { Rgb, hex }
+import ./headings
 import ./helpers {
   color_in, expect_steady, heading, leave_window, open_page, reach, save_matches, saved_matches,
   sky_color, slip,
@@ -13,10 +14,6 @@ const picture = css(".field canvas")
 const gray_sky = hex(0xb9b9b9)
 const slip_sky = hex(0xef972c)
 
-const staring = "Keep your eyes on the dot"
-const in_peace = "Keep looking at the dot"
-const no_color = "There's no color in this picture"
-
 // Loads the slip, and watches it bloom as far as this heading.
 fn watch_until(title: Str) -> BrowserTab {
   tab = open_page(matches: slip)
@@ -26,13 +23,13 @@ fn watch_until(title: Str) -> BrowserTab {
 }
 
 fn expect_held(tab: BrowserTab, sky: Rgb = slip_sky) {
-  expect sky_color(tab) == sky and heading(tab) == staring
+  expect sky_color(tab) == sky and heading(tab) == headings.stare
   expect tab.count(css(".ring")) == 0 and tab.texts(css("button")) == ["Stop"]
   expect tab.name_of(picture) == "Mountain lake, painted"
 }
 
 fn expect_gray(tab: BrowserTab) {
-  expect sky_color(tab) == gray_sky and heading(tab) == in_peace
+  expect sky_color(tab) == gray_sky and heading(tab) == headings.gray
   expect tab.texts(css("button")) == ["Stop"]
 }
 
@@ -43,7 +40,7 @@ fn expect_peace(tab: BrowserTab, peace: Duration) {
   wait(peace - 1400ms)
   expect_gray(tab)
   wait(2s)
-  expect sky_color(tab) == gray_sky and heading(tab) == no_color
+  expect sky_color(tab) == gray_sky and heading(tab) == headings.bloomed
   expect tab.is_visible("See the prediction") and tab.is_visible("Watch again")
 }
 
@@ -56,11 +53,11 @@ test "holding the down arrow brings the paint back, and letting go leaves the gr
   set_time_limit(120s)
   tab = open_page()
   tab.click("Just show me")
-  reach(tab, "Painted for typical eyes")
+  reach(tab, headings.typical_studio)
   tab.click("Watch it bloom")
-  reach(tab, staring)
+  reach(tab, headings.stare)
   expect sky_color(tab) == hex(0xf8910f) and tab.count(css(".ring")) == 1
-  reach(tab, no_color)
+  reach(tab, headings.bloomed)
   expect sky_color(tab) == gray_sky
   hold_arrow(tab, 3s)
   expect_held(tab, sky: hex(0xf8910f))
@@ -71,12 +68,12 @@ test "holding the down arrow brings the paint back, and letting go leaves the gr
   tab.key_up("down")
   expect_peace(tab, 8s)
   tab.press("space")
-  reach(tab, "Painted for typical eyes")
+  reach(tab, headings.typical_studio)
 }
 
 test "a down arrow that's held from the stare does nothing, though it repeats" {
   set_time_limit(120s)
-  tab = watch_until(staring)
+  tab = watch_until(headings.stare)
   wait(9400ms)
   tab.key_down("down")
   for step in 1..=24 {
@@ -95,7 +92,7 @@ test "a down arrow that's held from the stare does nothing, though it repeats" {
 
 test "going to another window or tab lets go, and Escape during a hold gives the studio" {
   set_time_limit(120s)
-  tab = watch_until(no_color)
+  tab = watch_until(headings.bloomed)
   hold_arrow(tab, 2s)
 
   // The arrow stays down here, since the page would never hear of its release.
@@ -116,30 +113,30 @@ test "going to another window or tab lets go, and Escape during a hold gives the
   hold_arrow(tab, 2s)
   expect_held(tab)
   tab.press("escape")
-  reach(tab, "Painted for your eyes")
+  reach(tab, headings.studio)
   tab.key_up("down")
 
   tab.click("Watch it bloom")
   wait(7900ms)
-  expect heading(tab) == "Rest your eyes"
+  expect heading(tab) == headings.rest
   wait(20s)
-  expect heading(tab) == staring and tab.count(css(".ring")) == 1
+  expect heading(tab) == headings.stare and tab.count(css(".ring")) == 1
   wait(3s)
   expect_gray(tab)
 }
 
 test "Stop works in a hold's first half second, even if the hold ends meanwhile" {
-  tab = watch_until(in_peace)
+  tab = watch_until(headings.gray)
   tab.key_down("down")
-  expect becomes_true(400ms, () => heading(tab) == staring)
+  expect becomes_true(400ms, () => heading(tab) == headings.stare)
   tab.click("Stop")
   tab.key_up("down")
   wait(1s)
-  expect heading(tab) == "Painted for your eyes"
+  expect heading(tab) == headings.studio
 }
 
 test "the arrow is let go with Control down, or after its hold took the focused button away" {
-  tab = watch_until(no_color)
+  tab = watch_until(headings.bloomed)
   tab.focus("Watch again")
   hold_arrow(tab, 1s)
   expect_held(tab)
@@ -158,11 +155,11 @@ test "whenever another tab removes the matches, a hold gives the same picture an
   tab = open_page(matches: slip)
   tab.click("Rearrange")
   tab.click("Watch it bloom")
-  reach(tab, staring)
+  reach(tab, headings.stare)
   stared_at = colors_of_picture(tab)
-  reach(tab, each(staring, no_color))
+  reach(tab, each(headings.stare, headings.bloomed))
   save_matches(tab, [])
-  reach(tab, no_color)
+  reach(tab, headings.bloomed)
   hold_arrow(tab, 2s)
   expect_held(tab)
   expect colors_of_picture(tab) == stared_at
@@ -171,18 +168,18 @@ test "whenever another tab removes the matches, a hold gives the same picture an
 
   // The next viewing is for the matches as they are now.
   tab.click("Watch again")
-  reach(tab, staring)
+  reach(tab, headings.stare)
   expect sky_color(tab) == hex(0xf8910f)
 }
 
 test "drumming on the arrow changes the picture at most twice a second" {
   set_time_limit(120s)
-  tab = watch_until(no_color)
+  tab = watch_until(headings.bloomed)
   expect_steady(
     tab,
     step => if step % 2 == 0 { tab.key_down("down") } else { tab.key_up("down") },
     () => {
-      expect sky_color(tab) == if heading(tab) == staring { slip_sky } else { gray_sky }
+      expect sky_color(tab) == if heading(tab) == headings.stare { slip_sky } else { gray_sky }
       sky_color(tab)
     },
     pokes: 24,
@@ -200,7 +197,7 @@ fn hold_mouse(tab: BrowserTab, time: Duration) {
 
 test "the mouse holds the picture for longer than a stare, and again, and nothing is saved" {
   set_time_limit(120s)
-  tab = watch_until(in_peace)
+  tab = watch_until(headings.gray)
   notebook = tab.stored(:local, "notebook")
   wait(1400ms)
   for seconds in [30, 2] {
@@ -219,7 +216,7 @@ test "the mouse holds the picture for longer than a stare, and again, and nothin
 
 test "the picture stays painted until the arrow and the mouse are both let go, even off it" {
   set_time_limit(120s)
-  tab = watch_until(no_color)
+  tab = watch_until(headings.bloomed)
   hold_arrow(tab, 2s)
   hold_mouse(tab, 2s)
   tab.key_up("down")
@@ -234,13 +231,13 @@ test "the picture stays painted until the arrow and the mouse are both let go, e
 }
 
 test "the dot is part of the picture, and the gray beside it isn't" {
-  tab = watch_until(no_color)
+  tab = watch_until(headings.bloomed)
   beside = tab.bounding_box(picture).x - 2.0
   tab.point_at(css(".field"), beside, 100.0)
   tab.pointer_down()
   tab.point_at(picture, 100.0, 100.0)
   wait(1s)
-  expect sky_color(tab) == gray_sky and heading(tab) == no_color
+  expect sky_color(tab) == gray_sky and heading(tab) == headings.bloomed
   tab.pointer_up()
   tab.hover(css(".dot"))
   tab.pointer_down()
@@ -250,7 +247,7 @@ test "the dot is part of the picture, and the gray beside it isn't" {
 
 test "a finger that rests on the picture from the stare does nothing, even beside another hold" {
   set_time_limit(120s)
-  tab = watch_until(staring)
+  tab = watch_until(headings.stare)
   wait(9400ms)
   tab.finger_down(picture, 100.0, 100.0)
   wait(9800ms)
@@ -275,7 +272,7 @@ test "a finger that rests on the picture from the stare does nothing, even besid
 }
 
 test "a touch that's interrupted lets go, and turning the phone doesn't" {
-  tab = watch_until(in_peace)
+  tab = watch_until(headings.gray)
   tab.finger_down(picture, 100.0, 100.0)
   wait(1s)
   tab.resize(390, 800)
@@ -289,7 +286,7 @@ test "a touch that's interrupted lets go, and turning the phone doesn't" {
 test "in any mix of fingers and the arrow, the picture is painted just while one is down" {
   set_time_limit(120s)
   var chance = random.new(each(1, 2))
-  tab = watch_until(no_color)
+  tab = watch_until(headings.bloomed)
   var down = Set<Int>()
   for _ in 0..24 {
     way = chance.below(3)
@@ -320,11 +317,11 @@ test "the advice says how to hold the picture, and neither it nor the dot moves"
   tab = open_page(matches: slip, has_touch: has_touch)
   tab.resize(width, 800)
   tab.click("Watch it bloom")
-  reach(tab, staring)
+  reach(tab, headings.stare)
   in_stare = places(tab)
-  reach(tab, in_peace)
+  reach(tab, headings.gray)
   expect places(tab) == in_stare and not tab.has_text(css("footer"), advice)
-  reach(tab, no_color)
+  reach(tab, headings.bloomed)
   expect tab.texts(css(".advice")) == ["Any that you saw was your own. {advice}"]
   expect places(tab) == in_stare
   tab.finger_down(picture, 100.0, 100.0)

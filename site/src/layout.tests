@@ -1,6 +1,7 @@
 // Where things are on the stage, in windows of every size.
 import test_tabs { BoundingBox, BrowserTab, css, role, wait }
-import ./helpers { mark_fade, open_page, reach }
+import ./headings
+import ./helpers { heading, mark_fade, open_page, reach, saved_matches, slip }
 
 with test_tabs
 
@@ -40,13 +41,13 @@ test "a whole trial fits a tiny window, and the dot keeps still" {
   tab = open_page()
   tab.resize(width, height)
   tab.click("Find my ghost colors")
-  reach(tab, "Rest your eyes")
+  reach(tab, headings.rest)
   dot = tab.bounding_box(css(".dot"))
   for (title, buttons) in [
-    ("Rest your eyes", 0),
-    ("Keep your eyes on the dot", 0),
-    ("Match the ghost", 1),
-    ("It lasted 0.6 s", 2),
+    (headings.rest, 0),
+    (headings.stare, 0),
+    (headings.ghost, 1),
+    (headings.marked, 2),
   ] {
     reach(tab, title)
     expect_laid_out(tab)
@@ -58,7 +59,7 @@ test "a whole trial fits a tiny window, and the dot keeps still" {
   }
 
   tab.click("Keep this match")
-  expect helpers.saved_matches(tab).size == 1
+  expect saved_matches(tab).size == 1
 }
 
 // These are the smallest window, both sides of each of the style sheets' breakpoints, and a few
@@ -86,7 +87,7 @@ test "in any window from 320 by 256 up, the stage's fullest screens fit round th
   // A touch screen gets larger buttons.
   tab = open_page(has_touch: each(false, true))
   tab.click("Find my ghost colors")
-  reach(tab, "Rest your eyes")
+  reach(tab, headings.rest)
   var dots = List<BoundingBox>()
   in_every_window(tab, () => {
     expect_laid_out(tab)
@@ -94,10 +95,10 @@ test "in any window from 320 by 256 up, the stage's fullest screens fit round th
     dots.push(tab.bounding_box(css(".dot")))
   })
 
-  expect helpers.heading(tab) == "Rest your eyes"
-  reach(tab, "Match the ghost")
-  title = each("It lasted a minute or more", "Paused")
-  if title == "Paused" {
+  expect heading(tab) == headings.rest
+  reach(tab, headings.ghost)
+  title = each("It lasted a minute or more", headings.paused)
+  if title == headings.paused {
     tab.resize(400, 800)
   } else {
     tab.press("left")
@@ -110,7 +111,7 @@ test "in any window from 320 by 256 up, the stage's fullest screens fit round th
   in_every_window(tab, () => {
     expect_laid_out(tab)
     later_dots.push(tab.bounding_box(css(".dot")))
-    expect title != "Paused" or tab.has_text(css("footer"), "The picture changed size")
+    expect title != headings.paused or tab.has_text(css("footer"), "The picture changed size")
   })
 
   expect later_dots == dots
@@ -118,9 +119,9 @@ test "in any window from 320 by 256 up, the stage's fullest screens fit round th
 
 test "in any window, a gray landscape's words and buttons fit, and a hold moves nothing" {
   set_time_limit(300s)
-  tab = open_page(matches: helpers.slip, has_touch: each(false, true))
+  tab = open_page(matches: slip, has_touch: each(false, true))
   tab.click("Watch it bloom")
-  reach(tab, "There's no color in this picture")
+  reach(tab, headings.bloomed)
   var when_gray = List<BoundingBox>(), when_held = List<BoundingBox>()
   in_every_window(tab, () => {
     expect_all_clear(tab)
@@ -132,9 +133,9 @@ test "in any window, a gray landscape's words and buttons fit, and a hold moves 
   })
 
   tab.key_down("down")
-  reach(tab, "Keep your eyes on the dot")
+  reach(tab, headings.stare)
   in_every_window(tab, () => when_held += tab.bounding_boxes(css(".field > *")))
-  expect when_held == when_gray and helpers.heading(tab) == "Keep your eyes on the dot"
+  expect when_held == when_gray and heading(tab) == headings.stare
 }
 
 const unsaved = "Your changes couldn't be saved on this device."
@@ -159,15 +160,15 @@ test "the notice that a match wasn't saved covers nothing in the next trial, and
   tab = open_page()
   tab.resize(each(390, 1280), 800)
   tab.click("Find my ghost colors")
-  reach(tab, "Match the ghost")
+  reach(tab, headings.ghost)
   dot = tab.bounding_box(css(".dot"))
   fail_to_save(tab)
-  reach(tab, "Match the ghost")
+  reach(tab, headings.ghost)
   expect_notice_clear(tab)
   expect tab.bounding_box(css(".dot")) == dot and tab.is_visible("Ghost 2 of 6")
   tab.tap(css(".pad"))
   tab.tap("It has faded")
-  reach(tab, "It lasted 0.6 s")
+  reach(tab, headings.marked)
 
   // It's still there off the stage, until it's dismissed.
   tab.click("Stop")
@@ -181,9 +182,9 @@ test "in any window, a notice can be read on the stage, and covers and moves not
   set_time_limit(300s)
   tab = open_page(has_touch: each(false, true))
   tab.click("Find my ghost colors")
-  reach(tab, "Match the ghost")
+  reach(tab, headings.ghost)
   fail_to_save(tab)
-  reach(tab, "Match the ghost")
+  reach(tab, headings.ghost)
   mark_fade(tab)
   var with_notice = List<BoundingBox>(), without = List<BoundingBox>()
   in_every_window(tab, () => {

@@ -1,6 +1,10 @@
 // What spoils a step of a trial or a viewing, and what doesn't.
 import test_tabs { BrowserTab, css, wait }
-import ./helpers { heading, leave_window, mark_fade, open_page, reach, saved_matches }
+import ./headings
+import ./helpers {
+  expect_steady, heading, leave_window, mark_fade, open_first_ghost, open_page, patch_color, reach,
+  saved_matches,
+}
 
 with test_tabs
 
@@ -9,7 +13,7 @@ const resized = "The picture changed size, so this one will start again from its
 const stalled = "The device fell behind, so this one will start again from its rest."
 
 fn expect_paused(tab: BrowserTab, why: Str) {
-  expect heading(tab) == "Paused" and tab.is_visible(why) and saved_matches(tab).is_empty()
+  expect heading(tab) == headings.paused and tab.is_visible(why) and saved_matches(tab).is_empty()
 }
 
 fn open_on_phone(button: Str) -> BrowserTab {
@@ -27,7 +31,7 @@ test "turning the phone late in a stare pauses it, and a whole rest follows" {
   expect_paused(tab, resized)
   tab.click("Start again")
   wait(7900ms)
-  expect heading(tab) == "Rest your eyes"
+  expect heading(tab) == headings.rest
   wait(1s)
   expect tab.name_of(css(".field canvas")) == "Coral heart"
 }
@@ -36,7 +40,7 @@ test "turning the phone in the rest, or after the mark, spoils nothing" {
   tab = open_on_phone("Find my ghost colors")
   wait(3s)
   tab.resize(800, 390)
-  reach(tab, "Match the ghost")
+  reach(tab, headings.ghost)
   tab.press("left")
   mark_fade(tab)
   tab.resize(390, 800)
@@ -50,10 +54,10 @@ fn open_at(button: Str, step: Str) -> BrowserTab {
   tab = open_page()
   tab.resize(400, 800)
   tab.click("Just show me")
-  reach(tab, "Painted for typical eyes")
+  reach(tab, headings.typical_studio)
   tab.click(button)
-  if step == marked {
-    reach(tab, "Match the ghost")
+  if step == headings.marked {
+    reach(tab, headings.ghost)
     mark_fade(tab)
   }
 
@@ -61,18 +65,16 @@ fn open_at(button: Str, step: Str) -> BrowserTab {
   tab
 }
 
-const marked = "It lasted 0.6 s"
-
 test "a step that's fitted to the eyes pauses just when its picture has changed by over 5%" {
   set_time_limit(120s)
   (button, step, is_fitted) = each(
-    ("Find my ghost colors", "Keep your eyes on the dot", true),
-    ("Find my ghost colors", "Match the ghost", true),
-    ("Watch it bloom", "Keep your eyes on the dot", true),
-    ("Find my ghost colors", "Rest your eyes", false),
-    ("Find my ghost colors", marked, false),
-    ("Watch it bloom", "Rest your eyes", false),
-    ("Watch it bloom", "Keep looking at the dot", false),
+    ("Find my ghost colors", headings.stare, true),
+    ("Find my ghost colors", headings.ghost, true),
+    ("Watch it bloom", headings.stare, true),
+    ("Find my ghost colors", headings.rest, false),
+    ("Find my ghost colors", headings.marked, false),
+    ("Watch it bloom", headings.rest, false),
+    ("Watch it bloom", headings.gray, false),
   )
 
   // Only the last width of each run is over 5% from one that came before.
@@ -91,28 +93,28 @@ test "a step that's fitted to the eyes pauses just when its picture has changed 
 }
 
 test "small changes of size add up from a stare to its ghost, but not into the next try" {
-  tab = open_at("Find my ghost colors", "Keep your eyes on the dot")
+  tab = open_at("Find my ghost colors", headings.stare)
   tab.resize(412, 800)
-  reach(tab, "Match the ghost")
+  reach(tab, headings.ghost)
   tab.resize(424, 800)
   wait(1s)
   expect_paused(tab, resized)
   tab.click("Start again")
-  reach(tab, "Match the ghost")
+  reach(tab, headings.ghost)
 }
 
 test "zooming counts as it changes the picture on the screen" {
-  tab = open_at("Find my ghost colors", "Keep your eyes on the dot")
+  tab = open_at("Find my ghost colors", headings.stare)
   tab.resize(320, 640, pixel_ratio: 1.25)
   wait(1s)
-  expect heading(tab) == "Keep your eyes on the dot"
+  expect heading(tab) == headings.stare
 
   // In a large window, the picture keeps its width in the page's own pixels.
   tab.press("escape")
   tab.resize(2000, 1500)
-  reach(tab, "Colors That Are Not There")
+  reach(tab, headings.welcome)
   tab.click("Find my ghost colors")
-  reach(tab, "Keep your eyes on the dot")
+  reach(tab, headings.stare)
   tab.resize(1600, 1200, pixel_ratio: 1.25)
   wait(1s)
   expect_paused(tab, resized)
@@ -120,18 +122,14 @@ test "zooming counts as it changes the picture on the screen" {
 
 test "resizing in the first moment of a stare doesn't make its shape flash" {
   tab = open_on_phone("Find my ghost colors")
-  reach(tab, "Rest your eyes")
+  reach(tab, headings.rest)
   wait(6s)
-  helpers.expect_steady(
-    tab,
-    step => tab.resize(390 + 100 * (step % 2), 800),
-    () => helpers.patch_color(tab),
-  )
+  expect_steady(tab, step => tab.resize(390 + 100 * (step % 2), 800), () => patch_color(tab))
   expect_paused(tab, resized)
 }
 
 test "a ghost pauses at one frame a second" {
-  tab = helpers.open_first_ghost()
+  tab = open_first_ghost()
   tab.set_frame_rate(1)
   wait(10s)
   expect_paused(tab, stalled)
@@ -139,7 +137,7 @@ test "a ghost pauses at one frame a second" {
 
 test "at five frames a second, a ghost is timed rightly, and may outlast the minute" {
   (lasted, least_ms, most_ms) = each((10s, 9000, 11_000), (70s, 60_000, 60_000))
-  tab = helpers.open_first_ghost()
+  tab = open_first_ghost()
   wait(lasted - 600ms)
   mark_fade(tab)
   tab.click("I saw no color")
@@ -149,7 +147,7 @@ test "at five frames a second, a ghost is timed rightly, and may outlast the min
 // This goes by the test's own clock, and knows nothing of how the page counts frames.
 test "however the frames come, a trial either keeps time to a second or pauses" {
   set_time_limit(120s)
-  step = each("Keep your eyes on the dot", "Match the ghost")
+  step = each(headings.stare, headings.ghost)
   (rate, slow_for, is_too_slow) = each(
     (1, 1s, false),
     (1, 3s, true),
@@ -169,13 +167,13 @@ test "however the frames come, a trial either keeps time to a second or pauses" 
   wait(2s)
   if is_too_slow {
     expect_paused(tab, stalled)
-  } else if step == "Match the ghost" {
+  } else if step == headings.ghost {
     lasted = Clock.now() - began
     mark_fade(tab)
     tab.click("I saw no color")
     expect (saved_matches(tab)[0].fade_ms - lasted.ms()).abs() <= 1000
   } else {
-    reach(tab, "Match the ghost")
+    reach(tab, headings.ghost)
     expect 15s <= Clock.now() - 600ms - began <= 16400ms
   }
 }
@@ -183,9 +181,9 @@ test "however the frames come, a trial either keeps time to a second or pauses" 
 test "a stall spoils no landscape, and no match that has been marked" {
   set_time_limit(120s)
   (button, step) = each(
-    ("Watch it bloom", "Keep your eyes on the dot"),
-    ("Watch it bloom", "Keep looking at the dot"),
-    ("Find my ghost colors", marked),
+    ("Watch it bloom", headings.stare),
+    ("Watch it bloom", headings.gray),
+    ("Find my ghost colors", headings.marked),
   )
 
   tab = open_at(button, step)
@@ -197,12 +195,12 @@ test "a stall spoils no landscape, and no match that has been marked" {
 test "going to another window spoils just what going to another tab does" {
   set_time_limit(120s)
   (button, step, is_spoiled) = each(
-    ("Find my ghost colors", "Rest your eyes", true),
-    ("Find my ghost colors", "Keep your eyes on the dot", true),
-    ("Find my ghost colors", "Match the ghost", true),
-    ("Watch it bloom", "Keep your eyes on the dot", true),
-    ("Find my ghost colors", marked, false),
-    ("Watch it bloom", "Keep looking at the dot", false),
+    ("Find my ghost colors", headings.rest, true),
+    ("Find my ghost colors", headings.stare, true),
+    ("Find my ghost colors", headings.ghost, true),
+    ("Watch it bloom", headings.stare, true),
+    ("Find my ghost colors", headings.marked, false),
+    ("Watch it bloom", headings.gray, false),
   )
 
   tab = open_at(button, step)
@@ -218,12 +216,12 @@ test "going to another window spoils just what going to another tab does" {
 }
 
 test "a rest that has been asked for doesn't begin once the window has been left" {
-  tab = open_at("Find my ghost colors", "Rest your eyes")
+  tab = open_at("Find my ghost colors", headings.rest)
   tab.hide()
   tab.show()
   wait(200ms)
   tab.click("Start again")
-  expect heading(tab) == "Paused"
+  expect heading(tab) == headings.paused
   leave_window(tab)
   wait(30s)
   expect_paused(tab, away)
@@ -233,7 +231,7 @@ test "spreading two fingers on the words pauses a stare" {
   tab = open_page(has_touch: true)
   tab.resize(390, 800)
   tab.click("Find my ghost colors")
-  reach(tab, "Keep your eyes on the dot")
+  reach(tab, headings.stare)
   words = css("footer")
   tab.finger_down(words, 145.0, 30.0)
   tab.finger_down(words, 245.0, 30.0, finger: 2)

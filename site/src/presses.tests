@@ -1,7 +1,11 @@
 import test_tabs { BrowserTab, css, wait }
 import ./color { hex }
 import ./eyes { Match }
-import ./helpers { heading, open_page, reach, saved_ghosts, saved_matches, sky_color, slip }
+import ./headings
+import ./helpers {
+  heading, leave_window, mark_fade, open_first_ghost, open_page, reach, saved_ghosts, saved_matches,
+  sky_color, slip,
+}
 
 with test_tabs
 
@@ -27,7 +31,7 @@ fn slide_off(tab: BrowserTab, button: Str) {
 test "a second finger marks the fade and keeps the match, while the first stays on its drag" {
   tab = open_on_phone()
   tab.click("Find my ghost colors")
-  reach(tab, "Match the ghost")
+  reach(tab, headings.ghost)
   tab.finger_down(css(".dot"), 0.0, 0.0)
   tab.finger_move(picture, 115.0, tab.bounding_box(picture).height / 2.0)
   wait(3400ms)
@@ -38,21 +42,21 @@ test "a second finger marks the fade and keeps the match, while the first stays 
   tab.finger_up()
   wait(1s)
   expect saved_ghosts(tab) == [hex(0x8db8af)] and saved_matches(tab)[0].stared_at == hex(0xff8386)
-  expect heading(tab) == "Rest your eyes" and tab.is_visible("Ghost 2 of 6")
+  expect heading(tab) == headings.rest and tab.is_visible("Ghost 2 of 6")
 }
 
 test "Stop answers a tap during a hold, but not a finger that slides off it" {
   tab = open_on_phone(matches: slip)
   tab.click("Watch it bloom")
-  reach(tab, "Keep looking at the dot")
+  reach(tab, headings.gray)
   tab.finger_down(picture, 100.0, 100.0)
   wait(2s)
   slide_off(tab, "Stop")
   wait(1s)
-  expect heading(tab) == "Keep your eyes on the dot" and sky_color(tab) == hex(0xef972c)
+  expect heading(tab) == headings.stare and sky_color(tab) == hex(0xef972c)
   tap_with_second_finger(tab, "Stop")
   wait(1s)
-  expect heading(tab) == "Painted for your eyes"
+  expect heading(tab) == headings.studio
   studio = tab.screen()
   tab.finger_up()
   wait(1s)
@@ -62,12 +66,12 @@ test "Stop answers a tap during a hold, but not a finger that slides off it" {
 test "Watch again answers a tap, beside a finger that has rested on the picture since the stare" {
   tab = open_on_phone(matches: slip)
   tab.click("Watch it bloom")
-  reach(tab, "Keep your eyes on the dot")
+  reach(tab, headings.stare)
   tab.finger_down(picture, 100.0, 100.0)
-  reach(tab, "There's no color in this picture")
+  reach(tab, headings.bloomed)
   tap_with_second_finger(tab, "Watch again")
   wait(1s)
-  expect heading(tab) == "Rest your eyes"
+  expect heading(tab) == headings.rest
 }
 
 // What finger 1 does while finger 2 is on a button.
@@ -110,30 +114,30 @@ test "whatever another finger does, each button of a trial answers a tap, and no
   main = css("button.primary")
   tab = open_on_phone()
   tab.click("Find my ghost colors")
-  reach(tab, "Rest your eyes")
+  reach(tab, headings.rest)
   tab.hide()
   tab.show()
-  reach(tab, "Paused")
-  slide_and_tap(tab, other, main, "Rest your eyes")
+  reach(tab, headings.paused)
+  slide_and_tap(tab, other, main, headings.rest)
   for button in ["Redo", main] {
-    reach(tab, "Match the ghost")
+    reach(tab, headings.ghost)
     slide_and_tap(tab, other, main, "It lasted")
     tab.set_storage_full(true)
-    slide_and_tap(tab, other, button, "Rest your eyes")
+    slide_and_tap(tab, other, button, headings.rest)
   }
 
   expect tab.is_visible("Ghost 2 of 6")
-  slide_and_tap(tab, other, "Dismiss", "Rest your eyes")
+  slide_and_tap(tab, other, "Dismiss", headings.rest)
   expect not tab.is_visible("Dismiss")
-  slide_and_tap(tab, other, "Stop", "Painted for your eyes")
+  slide_and_tap(tab, other, "Stop", headings.studio)
   expect tab.count(css("[aria-labelledby=ghosts] tbody tr")) == 1
 }
 
 test "a finger that's part of a pinch presses nothing, though its button stays under it" {
   tab = open_on_phone()
   tab.click("Find my ghost colors")
-  reach(tab, "Match the ghost")
-  helpers.mark_fade(tab)
+  reach(tab, headings.ghost)
+  mark_fade(tab)
   title = heading(tab)
   tab.finger_down(css("h1"), 5.0, 5.0)
   tab.finger_down("Redo", 20.0, 20.0, finger: 2)
@@ -154,7 +158,7 @@ test "after a double click on It has faded, Space keeps the match, unless Tab ha
   tab = open_page()
   tab.resize(width, height)
   tab.click("Find my ghost colors")
-  reach(tab, "Match the ghost")
+  reach(tab, headings.ghost)
   for _ in 0..6 { tab.press("left") }
   box = tab.bounding_box("It has faded")
   tab.point_at("It has faded", box.width * 0.9, box.height / 2.0)
@@ -168,14 +172,14 @@ test "after a double click on It has faded, Space keeps the match, unless Tab ha
   wants_redo = each(false, true)
   if wants_redo { tab_to(tab, "Redo") }
   tab.press("space")
-  reach(tab, "Rest your eyes")
+  reach(tab, headings.rest)
   expect saved_ghosts(tab) == if wants_redo { [] } else { [hex(0x8db8af)] }
   expect tab.is_visible(if wants_redo { "Ghost 1 of 6" } else { "Ghost 2 of 6" })
 }
 
 test "a press that's answered gives Space back to the stage, wherever the focus was" {
   set_time_limit(120s)
-  tab = helpers.open_first_ghost()
+  tab = open_first_ghost()
   tab_to(tab, "Stop")
   tab.click("It has faded")
   wait(1s)
@@ -189,7 +193,7 @@ test "a press that's answered gives Space back to the stage, wherever the focus 
       tab.click(css(".pad"))
     }
     "coming back by the words" => {
-      helpers.leave_window(tab)
+      leave_window(tab)
       tab.click(css("h1"))
     }
     else => {}
@@ -204,19 +208,19 @@ test "a finger that's lifted after its screen has gone presses nothing on the ne
   tab = open_page(matches: slip, has_touch: true)
   button = tab.bounding_box("Watch it bloom")
   tab.click("Watch it bloom")
-  reach(tab, "Keep looking at the dot")
+  reach(tab, headings.gray)
   box = tab.bounding_box(picture)
   tab.finger_down(picture, button.x + 20.0 - box.x, button.y + 20.0 - box.y)
   tab.press("escape")
-  reach(tab, "Painted for your eyes")
+  reach(tab, headings.studio)
   tab.finger_up()
   wait(1s)
-  expect heading(tab) == "Painted for your eyes" and tab.is_focused(css("main"))
+  expect heading(tab) == headings.studio and tab.is_focused(css("main"))
 
   tab.tap("Match 6 more ghosts")
-  reach(tab, "Match the ghost")
+  reach(tab, headings.ghost)
   tab.finger_down("It has faded", 20.0, 20.0)
-  helpers.mark_fade(tab)
+  mark_fade(tab)
   tab.finger_up()
   wait(1s)
   expect heading(tab).starts_with("It lasted") and saved_matches(tab) == slip

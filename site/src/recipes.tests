@@ -1,7 +1,7 @@
 import test_tabs { BrowserTab, css, wait }
 import ./color { hex }
 import ./eyes
-import ./helpers { open_page, skewed_matches, sky_color }
+import ./helpers { open_page, reach, skewed_matches, sky_color }
 
 with test_tabs
 

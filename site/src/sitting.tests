@@ -2,8 +2,10 @@
 import test_tabs { BrowserTab, css, role, wait }
 import ./color { Rgb, Tint }
 import ./eyes { Match }
+import ./headings
 import ./helpers {
-  color_in, expect_steady, open_page, reach, save_matches, saved_matches, skewed_matches, sky_color,
+  color_in, expect_steady, heading, home_button, open_page, reach, save_matches, saved_matches,
+  skewed_matches, sky_color,
 }
 
 with test_tabs
@@ -39,7 +41,7 @@ test "removing matches quickly repaints the studio at most twice a second" {
   last = studio_colors(tab)
   tab.reload()
   tab.click("Just show me")
-  reach(tab, "Painted for typical eyes")
+  reach(tab, headings.typical_studio)
   expect studio_colors(tab) == last
 }
 
@@ -71,23 +73,23 @@ test "another tab's change leaves a stare alone, and shows once the studio is ba
   tab = open_page(matches: skewed_matches(6))
   paint = sky_color(tab)
   tab.click("Watch it bloom")
-  reach(tab, "Keep your eyes on the dot")
+  reach(tab, headings.stare)
   save_matches(tab, turned_matches(0))
   wait(2s)
   expect sky_color(tab) == paint
   tab.click("Stop")
-  reach(tab, "Painted for your eyes")
+  reach(tab, headings.studio)
   expect sky_color(tab) != paint
 }
 
 test "hurrying between the dark screens and the gray stage changes them at most twice a second" {
   set_time_limit(120s)
   tab = open_page(matches: skewed_matches(6))
-  (there, back) = each(("Watch it bloom", "Stop"), ("Colors That Are Not There", "My landscapes"))
+  (there, back) = each(("Watch it bloom", "Stop"), (home_button, "My landscapes"))
   expect_steady(
     tab,
     _ => tab.click(if tab.is_visible("Watch it bloom") { there } else { back }),
-    () => helpers.heading(tab),
+    () => heading(tab),
   )
 }
 

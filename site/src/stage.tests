@@ -1,8 +1,10 @@
 import random
 import test_tabs { BoundingBox, becomes_true, css, wait }
 import ./color { Tint, hex }
+import ./headings
 import ./helpers {
-  heading, mark_fade, open_first_ghost, open_page, patch_color, reach, saved_matches, swatch_color,
+  color_in, heading, mark_fade, open_first_ghost, open_page, patch_color, reach, saved_matches,
+  swatch_color,
 }
 
 with test_tabs
@@ -12,7 +14,7 @@ test "a trial shows nothing for 8 seconds, its patch for 15, and then gray in it
   wait(1s)
   tab.click("Find my ghost colors")
   wait(7900ms)
-  expect heading(tab) == "Rest your eyes" and patch_color(tab) is none
+  expect heading(tab) == headings.rest and patch_color(tab) is none
   wait(600ms)
   expect patch_color(tab) == hex(0xff8386)
   wait(14400ms)
@@ -24,28 +26,28 @@ test "a trial shows nothing for 8 seconds, its patch for 15, and then gray in it
 test "going to another tab spoils a stare, which then starts again from its rest" {
   tab = open_page()
   tab.click("Find my ghost colors")
-  reach(tab, "Keep your eyes on the dot")
+  reach(tab, headings.stare)
   tab.hide()
   wait(30s)
   tab.show()
-  reach(tab, "Paused")
+  reach(tab, headings.paused)
   tab.click("Start again")
   wait(7900ms)
-  expect heading(tab) == "Rest your eyes"
+  expect heading(tab) == headings.rest
 }
 
 test "going to another tab spoils each timed step, and a whole rest follows" {
   set_time_limit(120s)
   (button, step) = each(
-    ("Find my ghost colors", "Rest your eyes"),
-    ("Find my ghost colors", "Match the ghost"),
-    ("Watch it bloom", "Rest your eyes"),
-    ("Watch it bloom", "Keep your eyes on the dot"),
+    ("Find my ghost colors", headings.rest),
+    ("Find my ghost colors", headings.ghost),
+    ("Watch it bloom", headings.rest),
+    ("Watch it bloom", headings.stare),
   )
 
   tab = open_page()
   tab.click("Just show me")
-  reach(tab, "Painted for typical eyes")
+  reach(tab, headings.typical_studio)
   tab.click(button)
   reach(tab, step)
   wait(5s)
@@ -53,12 +55,12 @@ test "going to another tab spoils each timed step, and a whole rest follows" {
   wait(1s)
   tab.show()
   wait(1s)
-  expect heading(tab) == "Paused" and patch_color(tab) is none
+  expect heading(tab) == headings.paused and patch_color(tab) is none
   tab.press("space")
   wait(7900ms)
-  expect heading(tab) == "Rest your eyes"
+  expect heading(tab) == headings.rest
   wait(1s)
-  expect heading(tab) == "Keep your eyes on the dot" and saved_matches(tab).is_empty()
+  expect heading(tab) == headings.stare and saved_matches(tab).is_empty()
   expect tab.name_of(css(".field canvas"))
     == if button == "Watch it bloom" { "Mountain lake, painted" } else { "Coral heart" }
 }
@@ -66,21 +68,21 @@ test "going to another tab spoils each timed step, and a whole rest follows" {
 test "a page that stalls can't skip a rest" {
   tab = open_page()
   tab.click("Find my ghost colors")
-  reach(tab, "Rest your eyes")
+  reach(tab, headings.rest)
 
   // Each of these frames counts as a quarter of a second, so the rest needs about 29 more.
   tab.set_frame_rate(1)
   wait(25s)
-  expect heading(tab) == "Rest your eyes"
-  expect becomes_true(10s, () => heading(tab) == "Keep your eyes on the dot")
+  expect heading(tab) == headings.rest
+  expect becomes_true(10s, () => heading(tab) == headings.stare)
 }
 
 test "a match is stored with the very colors that were on the canvas, and the time it lasted" {
   tab = open_page()
   tab.click("Find my ghost colors")
-  reach(tab, "Keep your eyes on the dot")
+  reach(tab, headings.stare)
   stared_at = patch_color(tab)
-  reach(tab, "Match the ghost")
+  reach(tab, headings.ghost)
   for key in ["left", "left", "left", "down", "down", "up"] { tab.press(key) }
   wait(3400ms)
   ghost = swatch_color(tab)
@@ -101,10 +103,10 @@ test "after a match there's a whole rest, and then a new color with a fresh swat
   wait(7900ms)
   expect patch_color(tab) is none and swatch_color(tab) is none and tab.count(css(".pad")) == 0
   expect tab.is_visible("Ghost 2 of 6")
-  reach(tab, "Keep your eyes on the dot")
+  reach(tab, headings.stare)
   expect patch_color(tab) == hex(0x5ecb43)
   tab.press("left")
-  reach(tab, "Match the ghost")
+  reach(tab, headings.ghost)
   expect swatch_color(tab) == hex(0xaeaeae)
 }
 
@@ -128,7 +130,7 @@ test "the swatch takes the color that's pressed on the pad" {
   tab.point_at(css(".pad"), side * 0.75, side * 0.5)
   wait(1s)
   chosen = (swatch_color(tab) else panic("there's no swatch")).tint()
-  under = helpers.color_in(tab, css(".pad canvas"), 0.25, 0.25) else panic("there's no pad")
+  under = color_in(tab, css(".pad canvas"), 0.25, 0.25) else panic("there's no pad")
   expect chosen.squared_distance(Tint { a: -60, b: 60 }) <= 9
   expect chosen.squared_distance(under.tint()) <= 64
   (pad, puck) = (tab.bounding_box(css(".pad")), tab.bounding_box(css(".puck")))
@@ -184,8 +186,8 @@ test "Redo stores nothing, and shows the same color after a rest" {
   tab.press("left")
   mark_fade(tab)
   tab.press_in("Redo", "space")
-  reach(tab, "Rest your eyes")
-  reach(tab, "Keep your eyes on the dot")
+  reach(tab, headings.rest)
+  reach(tab, headings.stare)
   expect patch_color(tab) == hex(0xff8386) and saved_matches(tab).is_empty()
 }
 
@@ -200,12 +202,12 @@ test "Space still works after a button has been clicked" {
 test "stopping a stare and starting again doesn't skip the rest" {
   tab = open_page()
   tab.click("Find my ghost colors")
-  reach(tab, "Keep your eyes on the dot")
+  reach(tab, headings.stare)
   tab.press("escape")
-  reach(tab, "Colors That Are Not There")
+  reach(tab, headings.welcome)
   tab.click("Find my ghost colors")
   wait(7900ms)
-  expect heading(tab) == "Rest your eyes" and saved_matches(tab).is_empty()
+  expect heading(tab) == headings.rest and saved_matches(tab).is_empty()
 }
 
 test "a drag that's held into the next trial doesn't bring the last swatch with it" {
@@ -215,7 +217,7 @@ test "a drag that's held into the next trial doesn't bring the last swatch with 
   tab.pointer_down()
   mark_fade(tab)
   tab.press("space")
-  reach(tab, "Match the ghost")
+  reach(tab, headings.ghost)
   tab.point_at(css(".field"), 100.0, 150.0)
   wait(1s)
   expect swatch_color(tab) == Tint { a: 0, b: -30 }.on_field()

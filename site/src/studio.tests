@@ -1,7 +1,11 @@
 import test_tabs { BrowserTab, css, role, wait }
 import ./color { Rgb, Tint, hex }
 import ./eyes { Eyes, Match }
-import ./helpers { heading, mark_fade, open_page, reach, saved_matches, skewed_matches, sky_color }
+import ./headings
+import ./helpers {
+  color_in, heading, home_button, mark_fade, open_page, patch_color, reach, saved_matches,
+  skewed_matches, sky_color,
+}
 
 with test_tabs
 
@@ -11,12 +15,12 @@ test "the last match of a round opens the studio, and the matches outlast a relo
   tab = open_page(matches: skewed_matches(5))
   expect tab.has_text(css("aside"), "mixed from 5 matches of yours. Hues that you haven't tried")
   tab.click("Match 1 more ghost")
-  reach(tab, "Match the ghost")
+  reach(tab, headings.ghost)
   expect tab.is_visible("Ghost 6 of 6")
   for _ in 0..12 { tab.press("left") }
   mark_fade(tab)
   tab.click("Keep this match")
-  reach(tab, "Painted for your eyes")
+  reach(tab, headings.studio)
   tab.reload()
   expect tab.is_visible("These colors were mixed from 6 matches of yours.")
   expect saved_matches(tab)[5].stared_at == hex(0xe47dfb)
@@ -45,17 +49,17 @@ test "every screen draws the paints that were mixed from all the counted matches
   expect tab.texts(css("[aria-labelledby=paints] tbody tr .sample"))
     == mixed.flat_map(it => [it.shade.wanted.css(), it.paint.css(), it.predicted().css()])
   tab.click("Watch it bloom")
-  reach(tab, "Keep your eyes on the dot")
+  reach(tab, headings.stare)
   expect sky_and_grass(tab, ".field canvas") == (sky, grass)
   tab.click("Stop")
-  reach(tab, "Painted for your eyes")
-  tab.click("Colors That Are Not There")
-  reach(tab, "Colors That Are Not There")
+  reach(tab, headings.studio)
+  tab.click(home_button)
+  reach(tab, headings.welcome)
   expect sky_and_grass(tab, ".slices canvas:first-child") == (sky, grass)
 }
 
 fn sky_and_grass(tab: BrowserTab, canvas: Str) -> (Rgb?, Rgb?) {
-  (helpers.color_in(tab, css(canvas), 0.01, 0.01), helpers.color_in(tab, css(canvas), 0.01, 0.99))
+  (color_in(tab, css(canvas), 0.01, 0.01), color_in(tab, css(canvas), 0.01, 0.99))
 }
 
 test "each tab shows its own look of the picture" {
@@ -80,21 +84,21 @@ test "a viewing is a rest, the painted picture, and then the gray one" {
   wait(1s)
   tab.click("Watch it bloom")
   wait(7900ms)
-  expect helpers.patch_color(tab) is none
-  reach(tab, "Keep your eyes on the dot")
+  expect patch_color(tab) is none
+  reach(tab, headings.stare)
   expect tab.is_visible(role(:img, "Evening coast, painted")) and sky_color(tab) == paint
   dot = tab.bounding_box(css(".dot"))
   picture = tab.bounding_box(css(".field canvas"))
-  reach(tab, "Keep looking at the dot")
+  reach(tab, headings.gray)
   expect sky_color(tab) == hex(0x9aa9dc).gray()
   expect tab.bounding_box(css(".dot")) == dot and tab.bounding_box(css(".field canvas")) == picture
 
   // This person's ghosts last from 4 to 9 seconds, so the median is 6.5.
   wait(5500ms)
-  expect heading(tab) == "Keep looking at the dot"
+  expect heading(tab) == headings.gray
   wait(600ms)
   tab.click("See the prediction")
-  reach(tab, "Painted for your eyes")
+  reach(tab, headings.studio)
   expect tab.is_visible(role(:img, "Evening coast, predicted"))
 }
 
@@ -103,12 +107,12 @@ test "the gray picture is left in peace for 4 to 15 seconds, even if Space is pr
   (fade_ms, peace) = each((1000, 4s), (60_000, 15s))
   tab = open_page(matches: skewed_matches(2).map(it => Match { ..it, fade_ms }))
   tab.click("Watch it bloom")
-  reach(tab, "Keep looking at the dot")
+  reach(tab, headings.gray)
   tab.press("space")
   wait(peace - 1200ms)
-  expect heading(tab) == "Keep looking at the dot"
+  expect heading(tab) == headings.gray
   wait(1s)
-  expect heading(tab) == "There's no color in this picture"
+  expect heading(tab) == headings.bloomed
 }
 
 test "holding an arrow key on the tabs changes the picture at most twice a second" {
@@ -133,10 +137,10 @@ test "holding an arrow key on the tabs changes the picture at most twice a secon
 test "Rearrange draws the same place anew" {
   tab = open_page(matches: skewed_matches(6))
   row = List.filled_by(12, i => F64(i + 1) / 13.0)
-  before = row.map(x => helpers.color_in(tab, css(".easel canvas:last-child"), x, 0.3))
+  before = row.map(x => color_in(tab, css(".easel canvas:last-child"), x, 0.3))
   tab.click("Rearrange")
   wait(1s)
-  expect row.map(x => helpers.color_in(tab, css(".easel canvas:last-child"), x, 0.3)) != before
+  expect row.map(x => color_in(tab, css(".easel canvas:last-child"), x, 0.3)) != before
   expect tab.name_of(css(".easel")) == "Mountain lake, painted"
 }
 
@@ -146,8 +150,8 @@ test "the landscape that's stared at is the arrangement that was chosen" {
   row = List.filled_by(12, i => F64(i + 1) / 13.0)
   tab.click("Rearrange")
   wait(1s)
-  chosen = row.map(x => helpers.color_in(tab, css(".easel canvas:last-child"), x, 0.3))
+  chosen = row.map(x => color_in(tab, css(".easel canvas:last-child"), x, 0.3))
   tab.click("Watch it bloom")
-  reach(tab, "Keep your eyes on the dot")
-  expect row.map(x => helpers.color_in(tab, css(".field canvas"), x, 0.3)) == chosen
+  reach(tab, headings.stare)
+  expect row.map(x => color_in(tab, css(".field canvas"), x, 0.3)) == chosen
 }
