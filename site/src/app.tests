@@ -2,8 +2,8 @@ import test_tabs { BrowserTab, css, role, wait }
 import ./color
 import ./headings
 import ./helpers {
-  color_in, heading, home_button, mark_fade, open_first_ghost, open_page, patch_color, reach,
-  saved_matches, skewed_matches, swatch_color,
+  color_in, heading, home_button, mark_fade, open_at, open_page, patch_color, reach, saved_matches,
+  skewed_matches, swatch_color,
 }
 
 with test_tabs
@@ -80,7 +80,7 @@ test "the first screen says that the notebook couldn't be read, until there's a 
 }
 
 test "a round goes on when the browser has no room to save it" {
-  tab = open_first_ghost()
+  tab = open_at(:trial, headings.ghost)
   tab.set_storage_full(true)
   mark_fade(tab)
   tab.press("space")
@@ -98,8 +98,7 @@ fn expect_inside(tab: BrowserTab, target: Str, width: Int, height: Int) {
 test "the page fits a phone either way up, and the dot keeps still" {
   set_time_limit(120s)
   (width, height) = each((360, 640), (740, 340))
-  tab = open_page(matches: skewed_matches(2))
-  tab.resize(width, height)
+  tab = open_page(matches: skewed_matches(2), window: (width, height))
   expect not tab.overflows_horizontally(css("html"))
   tab.click(home_button)
   reach(tab, headings.welcome)
@@ -122,8 +121,7 @@ test "random use doesn't break the page" {
 }
 
 test "on a phone, Just show me shows the landscape" {
-  tab = open_page()
-  tab.resize(360, 640)
+  tab = open_page(window: (360, 640))
   tab.scroll_by(css("h1"), 0.0, 350.0)
   tab.click("Just show me")
   reach(tab, headings.typical_studio)
@@ -133,8 +131,7 @@ test "on a phone, Just show me shows the landscape" {
 test "every way from one screen to another arrives at its top" {
   set_time_limit(120s)
   (width, height) = each((360, 640), (740, 340))
-  tab = open_page(matches: skewed_matches(6))
-  tab.resize(width, height)
+  tab = open_page(matches: skewed_matches(6), window: (width, height))
   for (button, title) in [
     (home_button, headings.welcome),
     ("My landscapes", headings.studio),

@@ -4,15 +4,15 @@ import ./color { hex }
 import ./eyes { Match }
 import ./headings
 import ./helpers {
-  expect_steady, heading, larch, mark_fade, odd_rows, offered_check, open_page, patch_color, reach,
-  save_matches, saved_matches, slip, swatch_color, with_ghost,
+  doubtful_blue, expect_steady, heading, larch, mark_fade, match_rows, odd_rows, offered_check,
+  open_page, patch_color, phone, picture, reach, save_matches, saved_matches, slip, swatch_color,
+  with_ghost,
 }
 
 with test_tabs
 
 const check_one = "Check 1 doubtful color"
 const check_two = "Check 2 doubtful colors"
-const doubtful_blue = "Blue Doubtful Use it anyway"
 
 // Orchid is doubtful too.
 const two_slips = slip[..5] + [with_ghost(slip[5], 0xaeaeae)]
@@ -22,7 +22,7 @@ fn expect_trial(tab: BrowserTab, progress: Str, shape: Str) {
   wait(7900ms)
   expect heading(tab) == headings.rest and patch_color(tab) is none and tab.is_visible(progress)
   wait(1500ms)
-  expect tab.name_of(css(".field canvas")) == shape and tab.is_visible(progress)
+  expect tab.name_of(picture) == shape and tab.is_visible(progress)
 }
 
 fn keep_after(tab: BrowserTab, key: Str, presses: Int) {
@@ -42,7 +42,7 @@ test "a kept check is added beside the old match, and belongs to no round" {
   reach(tab, headings.studio)
   saved = saved_matches(tab)
   expect saved.size == 7 and saved[..6] == slip
-  expect tab.texts(css("[aria-labelledby=ghosts] tbody tr"))[6].starts_with("Blue #7daeff #bcad86")
+  expect tab.texts(match_rows)[6].starts_with("Blue #7daeff #bcad86")
   expect odd_rows(tab) == [doubtful_blue] and offered_check(tab) is none and larch(tab) == "#68b3ff"
   tab.reload()
   tab.click("Match 6 more ghosts")
@@ -161,8 +161,7 @@ test "a ghost's advice speaks of arrow keys, except on a touch screen" {
     (false, "Eyes on the dot. Drag over the shapes, or use arrow keys."),
   )
 
-  tab = open_page(matches: slip, has_touch: has_touch)
-  tab.resize(390, 800)
+  tab = open_page(matches: slip, window: phone, has_touch: has_touch)
   tab.click(each(check_one, "Match 6 more ghosts"))
   reach(tab, headings.ghost)
   expect tab.texts(css(".advice")) == [advice]

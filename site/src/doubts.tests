@@ -4,8 +4,8 @@ import ./color { Rgb }
 import ./eyes { Match }
 import ./headings
 import ./helpers {
-  color_in, expect_steady, heading, home_button, larch, odd_rows, offered_check, open_page, reach,
-  save_matches, saved_matches, sky_color, slip, with_ghost,
+  color_in, doubtful_blue, expect_steady, heading, home_button, larch, odd_rows, offered_check,
+  open_page, paint_rows, reach, save_matches, saved_matches, sky_color, slip, with_ghost,
 }
 
 with test_tabs
@@ -13,12 +13,11 @@ with test_tabs
 const one_left_out = "These colors were mixed from 5 matches of yours. "
   + "1 match was left out for disagreeing with your others."
 
-const doubtful_blue = "Blue Doubtful Use it anyway"
 const trusted_blue = "Blue Trusted Leave it out"
 const vouched_slip = slip[..2] + [Match { ..slip[2], is_vouched: true }] + slip[3..]
 
-// Watches a bloom, and comes back to the studio.
-fn expect_peace(tab: BrowserTab, peace: Duration) {
+// Watches a bloom, whose gray has to be left in peace for this long, and comes back to the studio.
+fn watch_bloom(tab: BrowserTab, peace: Duration) {
   tab.click("Watch it bloom")
   reach(tab, headings.gray)
   wait(peace - 1s)
@@ -34,7 +33,7 @@ test "the slip is left out of the paints and the usual fade, and the page says s
   expect tab.is_visible(one_left_out) and larch(tab) == "#8ea9ff"
   expect odd_rows(tab) == [doubtful_blue] and tab.count(css(".title")) == 6
   expect offered_check(tab) == "Check 1 doubtful color"
-  expect_peace(tab, 6s)
+  watch_bloom(tab, 6s)
 }
 
 test "the slip is left out of five matches, but not of four" {
@@ -53,10 +52,6 @@ test "the slip is left out of five matches, but not of four" {
   expect (offered_check(tab) is none) == (size == 4)
 }
 
-fn paints_table(tab: BrowserTab) -> List<Text> {
-  tab.texts(css("[aria-labelledby=paints] tbody tr"))
-}
-
 fn colors_down(tab: BrowserTab, canvas: Str) -> List<Rgb?> {
   [0.03, 0.17, 0.6, 0.83, 0.99].map(down => color_in(tab, css(canvas), 0.5, down))
 }
@@ -64,7 +59,7 @@ fn colors_down(tab: BrowserTab, canvas: Str) -> List<Rgb?> {
 // Samples each picture that's painted for someone's eyes, on every screen that has one.
 fn all_that_is_learned(matches: [Match]) -> (List<Text>, List<Rgb?>) {
   tab = open_page(matches: matches)
-  table = paints_table(tab)
+  table = tab.texts(paint_rows)
   var colors = colors_down(tab, ".easel canvas") + colors_down(tab, ".wheel")
   tab.click("Watch it bloom")
   reach(tab, headings.stare)
@@ -88,17 +83,17 @@ test "if no match counts, the page paints for typical eyes, and says why" {
   tab = open_page()
   tab.click("Just show me")
   reach(tab, headings.typical_studio)
-  typical = paints_table(tab)
+  typical = tab.texts(paint_rows)
   save_matches(tab, slip.map(it => with_ghost(it, 0xd999ac)))
   tab.reload()
-  expect heading(tab) == headings.typical_studio and paints_table(tab) == typical
+  expect heading(tab) == headings.typical_studio and tab.texts(paint_rows) == typical
   expect tab.texts(css("aside p")) == [
     "Your matches disagree with each other, so all 6 were left out, and these colors are a guess.",
   ]
 
   expect tab.texts(css(".verdict")) == List.filled(6, Text("Doubtful"))
   expect offered_check(tab) == "Check 6 doubtful colors"
-  expect_peace(tab, 8s)
+  watch_bloom(tab, 8s)
 }
 
 test "the list's words change at just over 50 from the usual ghost, and 30 from another" {
@@ -142,7 +137,7 @@ test "a match that's vouched for counts, through sorting, a reload, Remove and U
   expect odd_rows(tab).is_empty()
   click_and_wait(tab, "Undo")
   expect_trusted(tab)
-  expect_peace(tab, 9s)
+  watch_bloom(tab, 9s)
   click_and_wait(tab, "Leave it out")
   expect odd_rows(tab) == [doubtful_blue] and larch(tab) == "#8ea9ff"
   expect tab.is_visible(one_left_out) and saved_matches(tab) == slip
@@ -195,8 +190,7 @@ test "changing one's mind quickly changes the studio at most twice a second" {
 test "a doubtful row's word and buttons can be seen and tapped without scrolling sideways" {
   set_time_limit(120s)
   width = each(320, 390, 769, 1025)
-  tab = open_page(matches: slip, has_touch: true)
-  tab.resize(width, 800)
+  tab = open_page(matches: slip, window: (width, 800), has_touch: true)
   cell = tab.bounding_box(css(":is(td, th):has(.verdict)"))
   parts = tab.bounding_boxes(css("tr:has(.verdict) :is(.verdict, button)"))
   expect parts.size == 3 and not tab.overflows_horizontally(css("html"))

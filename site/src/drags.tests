@@ -1,12 +1,13 @@
-import test_tabs { css, wait }
+import test_tabs { css }
 import ./color { hex }
-import ./helpers { leave_window, mark_fade, open_first_ghost, saved_ghosts }
+import ./headings
+import ./helpers { go_away, mark_fade, open_at, saved_ghosts }
 
 with test_tabs
 
 test "going to another tab or window ends a drag, and leaves the swatch where it was" {
   set_time_limit(120s)
-  tab = open_first_ghost()
+  tab = open_at(:trial, headings.ghost)
   if each(false, true) {
     side = tab.bounding_box(css(".pad")).width
     tab.point_at(css(".pad"), side * 0.3, side * 0.5)
@@ -20,16 +21,7 @@ test "going to another tab or window ends a drag, and leaves the swatch where it
   mark_fade(tab)
 
   // The button stays down here, since the page would never hear of its release.
-  if each(false, true) {
-    leave_window(tab)
-    wait(1s)
-    tab.focus(css("main"))
-  } else {
-    tab.hide()
-    wait(1s)
-    tab.show()
-  }
-
+  go_away(tab, 1s, is_window: each(false, true))
   tab.point_at(css(".field"), 500.0, 400.0)
   tab.point_at(css(".pad"), 100.0, 40.0)
   tab.pointer_up()

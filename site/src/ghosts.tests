@@ -2,13 +2,11 @@ import test_tabs { css, in_row, open_tab, role, wait }
 import ./color { Tint, hex }
 import ./headings
 import ./helpers {
-  color_in, expect_steady, home_button, open_page, reach, save_matches, saved_matches,
+  color_in, expect_steady, home_button, match_rows, open_page, reach, save_matches, saved_matches,
   skewed_matches, sky_color,
 }
 
 with test_tabs
-
-const rows = css("[aria-labelledby=ghosts] tbody tr")
 
 test "each match is listed with its own color, ghost and time" {
   tab = open_page(matches: [
@@ -17,7 +15,7 @@ test "each match is listed with its own color, ghost and time" {
     Match { stared_at: hex(0x123456), ghost: hex(0xaeaeae), fade_ms: 900 },
   ])
 
-  expect tab.texts(rows) == [
+  expect tab.texts(match_rows) == [
     "Blue #7daeff #c0ae80 7.2 s",
     "Coral #ff8386 #90b8b4 a minute or more",
     "Another color #123456 #aeaeae 0.9 s",
@@ -27,16 +25,16 @@ test "each match is listed with its own color, ghost and time" {
 test "the wheel has each color's learned ghost inside it, and a pair of dots for a match" {
   matches = skewed_matches(6)
   tab = open_page(matches: matches)
-  picture = role(:img, "Your ghost wheel")
+  rings = role(:img, "Your ghost wheel")
 
   // Straight up is the hue of 90 degrees, whose ghost is at 300 for this person.
-  expect color_in(tab, picture, 0.5, 0.03) == Tint { a: 0, b: 120 }.on_field()
-  ghost = color_in(tab, picture, 0.5, 0.17) else panic("the wheel is bare")
+  expect color_in(tab, rings, 0.5, 0.03) == Tint { a: 0, b: 120 }.on_field()
+  ghost = color_in(tab, rings, 0.5, 0.17) else panic("the wheel is bare")
   expect ghost.tint().squared_distance(Tint { a: 30, b: -52 }) <= 25
 
   // Coral's hue is 20 degrees.
-  expect color_in(tab, picture, 0.906, 0.352) == matches[0].stared_at
-  expect color_in(tab, picture, 0.751, 0.409) == matches[0].ghost
+  expect color_in(tab, rings, 0.906, 0.352) == matches[0].stared_at
+  expect color_in(tab, rings, 0.751, 0.409) == matches[0].ghost
 }
 
 test "a double click removes just one match, and Undo puts it back in its place" {
@@ -54,7 +52,7 @@ test "the right match is removed when the table has been sorted" {
     wait(1s)
   }
 
-  expect tab.texts(rows)[0].starts_with("Blue")
+  expect tab.texts(match_rows)[0].starts_with("Blue")
   tab.click(in_row("Blue", css("button")))
   expect saved_matches(tab) == skewed_matches(2)
 }
@@ -92,7 +90,7 @@ test "two tabs that both remove a match keep each other's changes" {
   tab.click("Undo")
   expect saved_matches(other) == skewed_matches(4)[1..]
   wait(1s)
-  expect other.texts(rows) == tab.texts(rows) and tab.count(rows) == 3
+  expect other.texts(match_rows) == tab.texts(match_rows) and tab.count(match_rows) == 3
 }
 
 test "removing a match that another tab has already removed offers no Undo to store it twice" {
@@ -100,7 +98,7 @@ test "removing a match that another tab has already removed offers no Undo to st
   save_matches(tab, skewed_matches(3), is_heard: false)
   tab.click("Remove match 4")
   wait(1s)
-  expect not tab.is_visible("Undo") and tab.count(rows) == 3
+  expect not tab.is_visible("Undo") and tab.count(match_rows) == 3
   expect saved_matches(tab) == skewed_matches(3)
 }
 
@@ -120,8 +118,7 @@ test "pressing Enter again and again doesn't make the question flash" {
 // WCAG counts a change as a flash only if it fills a quarter of some 341 by 256 pixels.
 test "the tables' color samples are too small and far apart to make a flash" {
   set_time_limit(120s)
-  tab = open_page(matches: skewed_matches(12))
-  tab.resize(each(360, 740, 1280), 800)
+  tab = open_page(matches: skewed_matches(12), window: (each(360, 740, 1280), 800))
   samples = tab.bounding_boxes(css(".blot"))
   expect samples.size == 12 * 2 + 18 * 3
   for left in samples {
@@ -139,7 +136,7 @@ test "pressing quickly reorders or shortens the list at most twice a second" {
   set_time_limit(120s)
   tab = open_page(matches: skewed_matches(12))
   tab.focus(each("It lasted", "Remove match 1"))
-  expect_steady(tab, _ => tab.press("enter"), () => tab.texts(rows))
+  expect_steady(tab, _ => tab.press("enter"), () => tab.texts(match_rows))
 }
 
 test "a second press on a row that's about to go removes nothing unseen" {

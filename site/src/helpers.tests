@@ -9,6 +9,13 @@ import ./eyes { Match }
 // The studio's button that leads back to the first screen.
 pub const home_button = "Colors That Are Not There"
 
+pub const picture = css(".field canvas")
+pub const match_rows = css("[aria-labelledby=ghosts] tbody tr")
+pub const paint_rows = css("[aria-labelledby=paints] tbody tr")
+
+// A window's width and height.
+pub const phone = (390, 800)
+
 data Saved { matches: List<Match> }
 Saved is Json
 
@@ -17,13 +24,48 @@ pub fn save_matches(tab: BrowserTab, matches: [Match], is_heard: Bool = true) {
   tab.store(:local, "notebook", json.encode(Saved { matches }), is_heard: is_heard)
 }
 
-// A low frame rate makes the long stares quick to test.
-pub fn open_page(matches: [Match] = [], has_touch: Bool = false) -> BrowserTab {
+// The window is otherwise 1280 by 800. A low frame rate makes the long stares quick to test.
+pub fn open_page(
+  matches: [Match] = [],
+  window: (Int, Int)? = none,
+  has_touch: Bool = false,
+) -> BrowserTab {
   tab = open_blank_tab()
   if not matches.is_empty() { save_matches(tab, matches) }
   if has_touch { tab.add_touch_screen() }
   tab.set_frame_rate(5)
   tab.visit("/")
+  if window is some((width, height)) { tab.resize(width, height) }
+  tab
+}
+
+// What can be started on the stage. A trial's button says this only while there are no matches.
+pub table Start | button: Str {
+  trial         | "Find my ghost colors"
+  viewing       | "Watch it bloom"
+}
+
+// Opens the page, starts a trial or a viewing, and goes as far as this heading.
+pub fn open_at(
+  start: Start,
+  title: Str,
+  matches: [Match] = [],
+  window: (Int, Int)? = none,
+  has_touch: Bool = false,
+) -> BrowserTab {
+  tab = open_page(matches: matches, window: window, has_touch: has_touch)
+  if start == :viewing and matches.is_empty() {
+    tab.click("Just show me")
+    reach(tab, headings.typical_studio)
+  }
+
+  tab.click(start.button)
+  if title == headings.marked {
+    reach(tab, headings.ghost)
+    mark_fade(tab)
+  }
+
+  reach(tab, title)
   tab
 }
 
@@ -43,9 +85,9 @@ pub fn color_in(tab: BrowserTab, canvas: Str, across: F64, down: F64) -> Rgb? {
   Rgb { red: u8(found.r), green: u8(found.g), blue: u8(found.b) }
 }
 
-pub fn patch_color(tab: BrowserTab) -> Rgb? { color_in(tab, css(".field canvas"), 0.3, 0.5) }
+pub fn patch_color(tab: BrowserTab) -> Rgb? { color_in(tab, picture, 0.3, 0.5) }
 
-pub fn swatch_color(tab: BrowserTab) -> Rgb? { color_in(tab, css(".field canvas"), 0.7, 0.5) }
+pub fn swatch_color(tab: BrowserTab) -> Rgb? { color_in(tab, picture, 0.7, 0.5) }
 
 pub fn saved_matches(tab: BrowserTab) -> List<Match> {
   text = tab.stored(:local, "notebook") else return []
@@ -53,14 +95,6 @@ pub fn saved_matches(tab: BrowserTab) -> List<Match> {
 }
 
 pub fn saved_ghosts(tab: BrowserTab) -> List<Rgb> { saved_matches(tab).map(it => it.ghost) }
-
-// Opens the page, and goes as far as the first ghost.
-pub fn open_first_ghost() -> BrowserTab {
-  tab = open_page()
-  tab.click("Find my ghost colors")
-  reach(tab, headings.ghost)
-  tab
-}
 
 pub fn mark_fade(tab: BrowserTab) {
   tab.press("space")
@@ -71,6 +105,13 @@ pub fn mark_fade(tab: BrowserTab) {
 pub fn leave_window(tab: BrowserTab) {
   tab.focus(css("main"))
   for _ in 0..=tab.count(css("button")) { tab.press("tab") }
+}
+
+// Goes to another window or another tab for a while, and comes back.
+pub fn go_away(tab: BrowserTab, time: Duration, is_window: Bool = false) {
+  if is_window { leave_window(tab) } else { tab.hide() }
+  wait(time)
+  if is_window { tab.focus(css("main")) } else { tab.show() }
 }
 
 // The first matches of someone whose ghosts are 30 degrees past the opposite hue, and half as
@@ -101,6 +142,8 @@ pub fn larch(tab: BrowserTab) -> Text { tab.texts(in_row("Larch", css(".sample")
 
 // The name, the word and any offer of each match that's marked as odd.
 pub fn odd_rows(tab: BrowserTab) -> List<Text> { tab.texts(css(".title:has(.verdict)")) }
+
+pub const doubtful_blue = "Blue Doubtful Use it anyway"
 
 pub fn offered_check(tab: BrowserTab) -> Text? {
   tab.texts(css("aside button")).first_where(it => it.starts_with("Check"))

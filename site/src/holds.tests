@@ -4,23 +4,14 @@ import test_tabs { BoundingBox, BrowserTab, becomes_true, css, wait }
 import ./color { Rgb, hex }
 import ./headings
 import ./helpers {
-  color_in, expect_steady, heading, leave_window, open_page, reach, save_matches, saved_matches,
-  sky_color, slip,
+  color_in, expect_steady, go_away, heading, open_at, open_page, picture, reach, save_matches,
+  saved_matches, sky_color, slip,
 }
 
 with test_tabs
 
-const picture = css(".field canvas")
 const gray_sky = hex(0xb9b9b9)
 const slip_sky = hex(0xef972c)
-
-// Loads the slip, and watches it bloom as far as this heading.
-fn watch_until(title: Str) -> BrowserTab {
-  tab = open_page(matches: slip)
-  tab.click("Watch it bloom")
-  reach(tab, title)
-  tab
-}
 
 fn expect_held(tab: BrowserTab, sky: Rgb = slip_sky) {
   expect sky_color(tab) == sky and heading(tab) == headings.stare
@@ -51,11 +42,7 @@ fn hold_arrow(tab: BrowserTab, time: Duration) {
 
 test "holding the down arrow brings the paint back, and letting go leaves the gray in peace again" {
   set_time_limit(120s)
-  tab = open_page()
-  tab.click("Just show me")
-  reach(tab, headings.typical_studio)
-  tab.click("Watch it bloom")
-  reach(tab, headings.stare)
+  tab = open_at(:viewing, headings.stare)
   expect sky_color(tab) == hex(0xf8910f) and tab.count(css(".ring")) == 1
   reach(tab, headings.bloomed)
   expect sky_color(tab) == gray_sky
@@ -73,7 +60,7 @@ test "holding the down arrow brings the paint back, and letting go leaves the gr
 
 test "a down arrow that's held from the stare does nothing, though it repeats" {
   set_time_limit(120s)
-  tab = watch_until(headings.stare)
+  tab = open_at(:viewing, headings.stare, matches: slip)
   wait(9400ms)
   tab.key_down("down")
   for step in 1..=24 {
@@ -92,20 +79,11 @@ test "a down arrow that's held from the stare does nothing, though it repeats" {
 
 test "going to another window or tab lets go, and Escape during a hold gives the studio" {
   set_time_limit(120s)
-  tab = watch_until(headings.bloomed)
+  tab = open_at(:viewing, headings.bloomed, matches: slip)
   hold_arrow(tab, 2s)
 
   // The arrow stays down here, since the page would never hear of its release.
-  if each(false, true) {
-    leave_window(tab)
-    wait(2s)
-    tab.focus(css("main"))
-  } else {
-    tab.hide()
-    wait(2s)
-    tab.show()
-  }
-
+  go_away(tab, 2s, is_window: each(false, true))
   tab.key_repeat("down")
   wait(400ms)
   expect_gray(tab)
@@ -126,7 +104,7 @@ test "going to another window or tab lets go, and Escape during a hold gives the
 }
 
 test "Stop works in a hold's first half second, even if the hold ends meanwhile" {
-  tab = watch_until(headings.gray)
+  tab = open_at(:viewing, headings.gray, matches: slip)
   tab.key_down("down")
   expect becomes_true(400ms, () => heading(tab) == headings.stare)
   tab.click("Stop")
@@ -136,7 +114,7 @@ test "Stop works in a hold's first half second, even if the hold ends meanwhile"
 }
 
 test "the arrow is let go with Control down, or after its hold took the focused button away" {
-  tab = watch_until(headings.bloomed)
+  tab = open_at(:viewing, headings.bloomed, matches: slip)
   tab.focus("Watch again")
   hold_arrow(tab, 1s)
   expect_held(tab)
@@ -174,7 +152,7 @@ test "whenever another tab removes the matches, a hold gives the same picture an
 
 test "drumming on the arrow changes the picture at most twice a second" {
   set_time_limit(120s)
-  tab = watch_until(headings.bloomed)
+  tab = open_at(:viewing, headings.bloomed, matches: slip)
   expect_steady(
     tab,
     step => if step % 2 == 0 { tab.key_down("down") } else { tab.key_up("down") },
@@ -197,7 +175,7 @@ fn hold_mouse(tab: BrowserTab, time: Duration) {
 
 test "the mouse holds the picture for longer than a stare, and again, and nothing is saved" {
   set_time_limit(120s)
-  tab = watch_until(headings.gray)
+  tab = open_at(:viewing, headings.gray, matches: slip)
   notebook = tab.stored(:local, "notebook")
   wait(1400ms)
   for seconds in [30, 2] {
@@ -216,7 +194,7 @@ test "the mouse holds the picture for longer than a stare, and again, and nothin
 
 test "the picture stays painted until the arrow and the mouse are both let go, even off it" {
   set_time_limit(120s)
-  tab = watch_until(headings.bloomed)
+  tab = open_at(:viewing, headings.bloomed, matches: slip)
   hold_arrow(tab, 2s)
   hold_mouse(tab, 2s)
   tab.key_up("down")
@@ -231,7 +209,7 @@ test "the picture stays painted until the arrow and the mouse are both let go, e
 }
 
 test "the dot is part of the picture, and the gray beside it isn't" {
-  tab = watch_until(headings.bloomed)
+  tab = open_at(:viewing, headings.bloomed, matches: slip)
   beside = tab.bounding_box(picture).x - 2.0
   tab.point_at(css(".field"), beside, 100.0)
   tab.pointer_down()
@@ -247,7 +225,7 @@ test "the dot is part of the picture, and the gray beside it isn't" {
 
 test "a finger that rests on the picture from the stare does nothing, even beside another hold" {
   set_time_limit(120s)
-  tab = watch_until(headings.stare)
+  tab = open_at(:viewing, headings.stare, matches: slip)
   wait(9400ms)
   tab.finger_down(picture, 100.0, 100.0)
   wait(9800ms)
@@ -272,7 +250,7 @@ test "a finger that rests on the picture from the stare does nothing, even besid
 }
 
 test "a touch that's interrupted lets go, and turning the phone doesn't" {
-  tab = watch_until(headings.gray)
+  tab = open_at(:viewing, headings.gray, matches: slip)
   tab.finger_down(picture, 100.0, 100.0)
   wait(1s)
   tab.resize(390, 800)
@@ -286,7 +264,7 @@ test "a touch that's interrupted lets go, and turning the phone doesn't" {
 test "in any mix of fingers and the arrow, the picture is painted just while one is down" {
   set_time_limit(120s)
   var chance = random.new(each(1, 2))
-  tab = watch_until(headings.bloomed)
+  tab = open_at(:viewing, headings.bloomed, matches: slip)
   var down = Set<Int>()
   for _ in 0..24 {
     way = chance.below(3)
@@ -314,10 +292,7 @@ test "the advice says how to hold the picture, and neither it nor the dot moves"
     (false, 1280, "Hold the picture, or the down arrow, to bring the bloom back."),
   )
 
-  tab = open_page(matches: slip, has_touch: has_touch)
-  tab.resize(width, 800)
-  tab.click("Watch it bloom")
-  reach(tab, headings.stare)
+  tab = open_at(:viewing, headings.stare, matches: slip, window: (width, 800), has_touch: has_touch)
   in_stare = places(tab)
   reach(tab, headings.gray)
   expect places(tab) == in_stare and not tab.has_text(css("footer"), advice)

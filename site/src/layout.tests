@@ -1,11 +1,9 @@
 // Where things are on the stage, in windows of every size.
 import test_tabs { BoundingBox, BrowserTab, css, role, wait }
 import ./headings
-import ./helpers { heading, mark_fade, open_page, reach, saved_matches, slip }
+import ./helpers { heading, mark_fade, open_at, picture, reach, saved_matches, slip }
 
 with test_tabs
-
-const picture = css(".field canvas")
 
 fn is_within(inner: BoundingBox, outer: BoundingBox) -> Bool {
   inner.x >= outer.x - 0.5
@@ -38,10 +36,7 @@ fn expect_dot_clear(tab: BrowserTab) {
 test "a whole trial fits a tiny window, and the dot keeps still" {
   set_time_limit(120s)
   (width, height) = each((360, 400), (320, 256))
-  tab = open_page()
-  tab.resize(width, height)
-  tab.click("Find my ghost colors")
-  reach(tab, headings.rest)
+  tab = open_at(:trial, headings.rest, window: (width, height))
   dot = tab.bounding_box(css(".dot"))
   for (title, buttons) in [
     (headings.rest, 0),
@@ -85,9 +80,7 @@ test "in any window from 320 by 256 up, the stage's fullest screens fit round th
   set_time_limit(300s)
 
   // A touch screen gets larger buttons.
-  tab = open_page(has_touch: each(false, true))
-  tab.click("Find my ghost colors")
-  reach(tab, headings.rest)
+  tab = open_at(:trial, headings.rest, has_touch: each(false, true))
   var dots = List<BoundingBox>()
   in_every_window(tab, () => {
     expect_laid_out(tab)
@@ -119,9 +112,7 @@ test "in any window from 320 by 256 up, the stage's fullest screens fit round th
 
 test "in any window, a gray landscape's words and buttons fit, and a hold moves nothing" {
   set_time_limit(300s)
-  tab = open_page(matches: slip, has_touch: each(false, true))
-  tab.click("Watch it bloom")
-  reach(tab, headings.bloomed)
+  tab = open_at(:viewing, headings.bloomed, matches: slip, has_touch: each(false, true))
   var when_gray = List<BoundingBox>(), when_held = List<BoundingBox>()
   in_every_window(tab, () => {
     expect_all_clear(tab)
@@ -157,10 +148,7 @@ fn expect_notice_clear(tab: BrowserTab) {
 
 test "the notice that a match wasn't saved covers nothing in the next trial, and moves no dot" {
   set_time_limit(120s)
-  tab = open_page()
-  tab.resize(each(390, 1280), 800)
-  tab.click("Find my ghost colors")
-  reach(tab, headings.ghost)
+  tab = open_at(:trial, headings.ghost, window: (each(390, 1280), 800))
   dot = tab.bounding_box(css(".dot"))
   fail_to_save(tab)
   reach(tab, headings.ghost)
@@ -180,9 +168,7 @@ test "the notice that a match wasn't saved covers nothing in the next trial, and
 
 test "in any window, a notice can be read on the stage, and covers and moves nothing" {
   set_time_limit(300s)
-  tab = open_page(has_touch: each(false, true))
-  tab.click("Find my ghost colors")
-  reach(tab, headings.ghost)
+  tab = open_at(:trial, headings.ghost, has_touch: each(false, true))
   fail_to_save(tab)
   reach(tab, headings.ghost)
   mark_fade(tab)

@@ -2,8 +2,8 @@
 import test_tabs { BrowserTab, css, wait }
 import ./headings
 import ./helpers {
-  expect_steady, heading, leave_window, mark_fade, open_first_ghost, open_page, patch_color, reach,
-  saved_matches,
+  Start, expect_steady, heading, leave_window, mark_fade, open_at, open_page, patch_color, phone,
+  picture, reach, saved_matches,
 }
 
 with test_tabs
@@ -12,19 +12,16 @@ const away = "You were away, so this one will start again from its rest."
 const resized = "The picture changed size, so this one will start again from its rest."
 const stalled = "The device fell behind, so this one will start again from its rest."
 
+// The picture is as wide as this window.
+const narrow = (400, 800)
+
 fn expect_paused(tab: BrowserTab, why: Str) {
   expect heading(tab) == headings.paused and tab.is_visible(why) and saved_matches(tab).is_empty()
 }
 
-fn open_on_phone(button: Str) -> BrowserTab {
-  tab = open_page()
-  tab.resize(390, 800)
-  tab.click(button)
-  tab
-}
-
 test "turning the phone late in a stare pauses it, and a whole rest follows" {
-  tab = open_on_phone("Find my ghost colors")
+  tab = open_page(window: phone)
+  tab.click("Find my ghost colors")
   wait(20s)
   tab.resize(800, 390)
   wait(1s)
@@ -33,11 +30,12 @@ test "turning the phone late in a stare pauses it, and a whole rest follows" {
   wait(7900ms)
   expect heading(tab) == headings.rest
   wait(1s)
-  expect tab.name_of(css(".field canvas")) == "Coral heart"
+  expect tab.name_of(picture) == "Coral heart"
 }
 
 test "turning the phone in the rest, or after the mark, spoils nothing" {
-  tab = open_on_phone("Find my ghost colors")
+  tab = open_page(window: phone)
+  tab.click("Find my ghost colors")
   wait(3s)
   tab.resize(800, 390)
   reach(tab, headings.ghost)
@@ -49,41 +47,25 @@ test "turning the phone in the rest, or after the mark, spoils nothing" {
   expect saved_matches(tab).size == 1
 }
 
-// Starts a trial or a viewing in a window whose picture is 400 pixels wide, and goes to one step.
-fn open_at(button: Str, step: Str) -> BrowserTab {
-  tab = open_page()
-  tab.resize(400, 800)
-  tab.click("Just show me")
-  reach(tab, headings.typical_studio)
-  tab.click(button)
-  if step == headings.marked {
-    reach(tab, headings.ghost)
-    mark_fade(tab)
-  }
-
-  reach(tab, step)
-  tab
-}
-
 test "a step that's fitted to the eyes pauses just when its picture has changed by over 5%" {
   set_time_limit(120s)
-  (button, step, is_fitted) = each(
-    ("Find my ghost colors", headings.stare, true),
-    ("Find my ghost colors", headings.ghost, true),
-    ("Watch it bloom", headings.stare, true),
-    ("Find my ghost colors", headings.rest, false),
-    ("Find my ghost colors", headings.marked, false),
-    ("Watch it bloom", headings.rest, false),
-    ("Watch it bloom", headings.gray, false),
+  (start, step, is_fitted) = each(
+    (Start.trial, headings.stare, true),
+    (Start.trial, headings.ghost, true),
+    (Start.viewing, headings.stare, true),
+    (Start.trial, headings.rest, false),
+    (Start.trial, headings.marked, false),
+    (Start.viewing, headings.rest, false),
+    (Start.viewing, headings.gray, false),
   )
 
   // Only the last width of each run is over 5% from one that came before.
   widths: List<Int> = each([420, 400, 421], [380, 379], [416, 390])
-  tab = open_at(button, step)
+  tab = open_at(start, step, window: narrow)
   for i, width in widths {
     tab.resize(width, 800 + 50 * i)
     wait(800ms)
-    expect tab.bounding_box(css(".field canvas")).width == F64(width)
+    expect tab.bounding_box(picture).width == F64(width)
     if is_fitted and i == widths.size - 1 {
       expect_paused(tab, resized)
     } else {
@@ -93,7 +75,7 @@ test "a step that's fitted to the eyes pauses just when its picture has changed 
 }
 
 test "small changes of size add up from a stare to its ghost, but not into the next try" {
-  tab = open_at("Find my ghost colors", headings.stare)
+  tab = open_at(:trial, headings.stare, window: narrow)
   tab.resize(412, 800)
   reach(tab, headings.ghost)
   tab.resize(424, 800)
@@ -104,7 +86,7 @@ test "small changes of size add up from a stare to its ghost, but not into the n
 }
 
 test "zooming counts as it changes the picture on the screen" {
-  tab = open_at("Find my ghost colors", headings.stare)
+  tab = open_at(:trial, headings.stare, window: narrow)
   tab.resize(320, 640, pixel_ratio: 1.25)
   wait(1s)
   expect heading(tab) == headings.stare
@@ -121,15 +103,14 @@ test "zooming counts as it changes the picture on the screen" {
 }
 
 test "resizing in the first moment of a stare doesn't make its shape flash" {
-  tab = open_on_phone("Find my ghost colors")
-  reach(tab, headings.rest)
+  tab = open_at(:trial, headings.rest, window: phone)
   wait(6s)
   expect_steady(tab, step => tab.resize(390 + 100 * (step % 2), 800), () => patch_color(tab))
   expect_paused(tab, resized)
 }
 
 test "a ghost pauses at one frame a second" {
-  tab = open_first_ghost()
+  tab = open_at(:trial, headings.ghost)
   tab.set_frame_rate(1)
   wait(10s)
   expect_paused(tab, stalled)
@@ -137,7 +118,7 @@ test "a ghost pauses at one frame a second" {
 
 test "at five frames a second, a ghost is timed rightly, and may outlast the minute" {
   (lasted, least_ms, most_ms) = each((10s, 9000, 11_000), (70s, 60_000, 60_000))
-  tab = open_first_ghost()
+  tab = open_at(:trial, headings.ghost)
   wait(lasted - 600ms)
   mark_fade(tab)
   tab.click("I saw no color")
@@ -157,9 +138,7 @@ test "however the frames come, a trial either keeps time to a second or pauses" 
     (4, 10s, false),
   )
 
-  tab = open_page()
-  tab.click("Find my ghost colors")
-  reach(tab, step)
+  tab = open_at(:trial, step)
   began = Clock.now() - 600ms
   tab.set_frame_rate(rate)
   wait(slow_for)
@@ -180,13 +159,13 @@ test "however the frames come, a trial either keeps time to a second or pauses" 
 
 test "a stall spoils no landscape, and no match that has been marked" {
   set_time_limit(120s)
-  (button, step) = each(
-    ("Watch it bloom", headings.stare),
-    ("Watch it bloom", headings.gray),
-    ("Find my ghost colors", headings.marked),
+  (start, step) = each(
+    (Start.viewing, headings.stare),
+    (Start.viewing, headings.gray),
+    (Start.trial, headings.marked),
   )
 
-  tab = open_at(button, step)
+  tab = open_at(start, step, window: narrow)
   tab.set_frame_rate(1)
   wait(22s)
   expect heading(tab) == step
@@ -194,16 +173,16 @@ test "a stall spoils no landscape, and no match that has been marked" {
 
 test "going to another window spoils just what going to another tab does" {
   set_time_limit(120s)
-  (button, step, is_spoiled) = each(
-    ("Find my ghost colors", headings.rest, true),
-    ("Find my ghost colors", headings.stare, true),
-    ("Find my ghost colors", headings.ghost, true),
-    ("Watch it bloom", headings.stare, true),
-    ("Find my ghost colors", headings.marked, false),
-    ("Watch it bloom", headings.gray, false),
+  (start, step, is_spoiled) = each(
+    (Start.trial, headings.rest, true),
+    (Start.trial, headings.stare, true),
+    (Start.trial, headings.ghost, true),
+    (Start.viewing, headings.stare, true),
+    (Start.trial, headings.marked, false),
+    (Start.viewing, headings.gray, false),
   )
 
-  tab = open_at(button, step)
+  tab = open_at(start, step, window: narrow)
 
   // The focus may move about within the page.
   tab.focus("Stop")
@@ -216,7 +195,7 @@ test "going to another window spoils just what going to another tab does" {
 }
 
 test "a rest that has been asked for doesn't begin once the window has been left" {
-  tab = open_at("Find my ghost colors", headings.rest)
+  tab = open_at(:trial, headings.rest, window: narrow)
   tab.hide()
   tab.show()
   wait(200ms)
@@ -228,10 +207,7 @@ test "a rest that has been asked for doesn't begin once the window has been left
 }
 
 test "spreading two fingers on the words pauses a stare" {
-  tab = open_page(has_touch: true)
-  tab.resize(390, 800)
-  tab.click("Find my ghost colors")
-  reach(tab, headings.stare)
+  tab = open_at(:trial, headings.stare, window: phone, has_touch: true)
   words = css("footer")
   tab.finger_down(words, 145.0, 30.0)
   tab.finger_down(words, 245.0, 30.0, finger: 2)

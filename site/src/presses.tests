@@ -1,21 +1,12 @@
 import test_tabs { BrowserTab, css, wait }
 import ./color { hex }
-import ./eyes { Match }
 import ./headings
 import ./helpers {
-  heading, leave_window, mark_fade, open_first_ghost, open_page, reach, saved_ghosts, saved_matches,
-  sky_color, slip,
+  heading, leave_window, mark_fade, match_rows, open_at, open_page, phone, picture, reach,
+  saved_ghosts, saved_matches, sky_color, slip,
 }
 
 with test_tabs
-
-const picture = css(".field canvas")
-
-fn open_on_phone(matches: [Match] = []) -> BrowserTab {
-  tab = open_page(matches: matches, has_touch: true)
-  tab.resize(390, 800)
-  tab
-}
 
 fn tap_with_second_finger(tab: BrowserTab, button: Str) {
   tab.finger_down(button, 20.0, 20.0, finger: 2)
@@ -29,9 +20,7 @@ fn slide_off(tab: BrowserTab, button: Str) {
 }
 
 test "a second finger marks the fade and keeps the match, while the first stays on its drag" {
-  tab = open_on_phone()
-  tab.click("Find my ghost colors")
-  reach(tab, headings.ghost)
+  tab = open_at(:trial, headings.ghost, window: phone, has_touch: true)
   tab.finger_down(css(".dot"), 0.0, 0.0)
   tab.finger_move(picture, 115.0, tab.bounding_box(picture).height / 2.0)
   wait(3400ms)
@@ -46,9 +35,7 @@ test "a second finger marks the fade and keeps the match, while the first stays 
 }
 
 test "Stop answers a tap during a hold, but not a finger that slides off it" {
-  tab = open_on_phone(matches: slip)
-  tab.click("Watch it bloom")
-  reach(tab, headings.gray)
+  tab = open_at(:viewing, headings.gray, matches: slip, window: phone, has_touch: true)
   tab.finger_down(picture, 100.0, 100.0)
   wait(2s)
   slide_off(tab, "Stop")
@@ -64,9 +51,7 @@ test "Stop answers a tap during a hold, but not a finger that slides off it" {
 }
 
 test "Watch again answers a tap, beside a finger that has rested on the picture since the stare" {
-  tab = open_on_phone(matches: slip)
-  tab.click("Watch it bloom")
-  reach(tab, headings.stare)
+  tab = open_at(:viewing, headings.stare, matches: slip, window: phone, has_touch: true)
   tab.finger_down(picture, 100.0, 100.0)
   reach(tab, headings.bloomed)
   tap_with_second_finger(tab, "Watch again")
@@ -112,9 +97,7 @@ test "whatever another finger does, each button of a trial answers a tap, and no
   set_time_limit(300s)
   other = each(OtherFinger.all)
   main = css("button.primary")
-  tab = open_on_phone()
-  tab.click("Find my ghost colors")
-  reach(tab, headings.rest)
+  tab = open_at(:trial, headings.rest, window: phone, has_touch: true)
   tab.hide()
   tab.show()
   reach(tab, headings.paused)
@@ -130,13 +113,11 @@ test "whatever another finger does, each button of a trial answers a tap, and no
   slide_and_tap(tab, other, "Dismiss", headings.rest)
   expect not tab.is_visible("Dismiss")
   slide_and_tap(tab, other, "Stop", headings.studio)
-  expect tab.count(css("[aria-labelledby=ghosts] tbody tr")) == 1
+  expect tab.count(match_rows) == 1
 }
 
 test "a finger that's part of a pinch presses nothing, though its button stays under it" {
-  tab = open_on_phone()
-  tab.click("Find my ghost colors")
-  reach(tab, headings.ghost)
+  tab = open_at(:trial, headings.ghost, window: phone, has_touch: true)
   mark_fade(tab)
   title = heading(tab)
   tab.finger_down(css("h1"), 5.0, 5.0)
@@ -155,10 +136,7 @@ fn tab_to(tab: BrowserTab, button: Str) {
 test "after a double click on It has faded, Space keeps the match, unless Tab has reached Redo" {
   set_time_limit(120s)
   (width, height) = each((600, 800), (1280, 500))
-  tab = open_page()
-  tab.resize(width, height)
-  tab.click("Find my ghost colors")
-  reach(tab, headings.ghost)
+  tab = open_at(:trial, headings.ghost, window: (width, height))
   for _ in 0..6 { tab.press("left") }
   box = tab.bounding_box("It has faded")
   tab.point_at("It has faded", box.width * 0.9, box.height / 2.0)
@@ -179,7 +157,7 @@ test "after a double click on It has faded, Space keeps the match, unless Tab ha
 
 test "a press that's answered gives Space back to the stage, wherever the focus was" {
   set_time_limit(120s)
-  tab = open_first_ghost()
+  tab = open_at(:trial, headings.ghost)
   tab_to(tab, "Stop")
   tab.click("It has faded")
   wait(1s)

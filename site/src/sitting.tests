@@ -4,8 +4,8 @@ import ./color { Rgb, Tint }
 import ./eyes { Match }
 import ./headings
 import ./helpers {
-  color_in, expect_steady, heading, home_button, open_page, reach, save_matches, saved_matches,
-  skewed_matches, sky_color,
+  color_in, expect_steady, heading, home_button, open_page, paint_rows, reach, save_matches,
+  saved_matches, skewed_matches, sky_color,
 }
 
 with test_tabs
@@ -20,11 +20,7 @@ fn turned_matches(turn: Int) -> List<Match> {
 
 // A sample of all that the studio paints from the matches: its picture, wheel and table of paints.
 fn studio_colors(tab: BrowserTab) -> (Rgb, Rgb?, List<Text>) {
-  (
-    sky_color(tab),
-    color_in(tab, role(:img, "Your ghost wheel"), 0.5, 0.17),
-    tab.texts(css("[aria-labelledby=paints] tbody tr")),
-  )
+  (sky_color(tab), color_in(tab, role(:img, "Your ghost wheel"), 0.5, 0.17), tab.texts(paint_rows))
 }
 
 test "removing matches quickly repaints the studio at most twice a second" {
@@ -114,8 +110,7 @@ fn focus_next_control(tab: BrowserTab) {
 // This goes by the Tab key, so it takes in any control that's added later.
 test "no control of the studio's moves or recolors anything bright more than twice a second" {
   set_time_limit(120s)
-  tab = open_page(matches: skewed_matches(12))
-  tab.resize(each(360, 560, 1280), 800)
+  tab = open_page(matches: skewed_matches(12), window: (each(360, 560, 1280), 800))
   expect_steady(
     tab,
     step => {

@@ -3,8 +3,8 @@ import test_tabs { BoundingBox, becomes_true, css, wait }
 import ./color { Tint, hex }
 import ./headings
 import ./helpers {
-  color_in, heading, mark_fade, open_first_ghost, open_page, patch_color, reach, saved_matches,
-  swatch_color,
+  color_in, go_away, heading, mark_fade, open_at, open_page, patch_color, picture, reach,
+  saved_matches, swatch_color,
 }
 
 with test_tabs
@@ -24,12 +24,8 @@ test "a trial shows nothing for 8 seconds, its patch for 15, and then gray in it
 }
 
 test "going to another tab spoils a stare, which then starts again from its rest" {
-  tab = open_page()
-  tab.click("Find my ghost colors")
-  reach(tab, headings.stare)
-  tab.hide()
-  wait(30s)
-  tab.show()
+  tab = open_at(:trial, headings.stare)
+  go_away(tab, 30s)
   reach(tab, headings.paused)
   tab.click("Start again")
   wait(7900ms)
@@ -51,9 +47,7 @@ test "going to another tab spoils each timed step, and a whole rest follows" {
   tab.click(button)
   reach(tab, step)
   wait(5s)
-  tab.hide()
-  wait(1s)
-  tab.show()
+  go_away(tab, 1s)
   wait(1s)
   expect heading(tab) == headings.paused and patch_color(tab) is none
   tab.press("space")
@@ -61,14 +55,12 @@ test "going to another tab spoils each timed step, and a whole rest follows" {
   expect heading(tab) == headings.rest
   wait(1s)
   expect heading(tab) == headings.stare and saved_matches(tab).is_empty()
-  expect tab.name_of(css(".field canvas"))
+  expect tab.name_of(picture)
     == if button == "Watch it bloom" { "Mountain lake, painted" } else { "Coral heart" }
 }
 
 test "a page that stalls can't skip a rest" {
-  tab = open_page()
-  tab.click("Find my ghost colors")
-  reach(tab, headings.rest)
+  tab = open_at(:trial, headings.rest)
 
   // Each of these frames counts as a quarter of a second, so the rest needs about 29 more.
   tab.set_frame_rate(1)
@@ -78,9 +70,7 @@ test "a page that stalls can't skip a rest" {
 }
 
 test "a match is stored with the very colors that were on the canvas, and the time it lasted" {
-  tab = open_page()
-  tab.click("Find my ghost colors")
-  reach(tab, headings.stare)
+  tab = open_at(:trial, headings.stare)
   stared_at = patch_color(tab)
   reach(tab, headings.ghost)
   for key in ["left", "left", "left", "down", "down", "up"] { tab.press(key) }
@@ -96,7 +86,7 @@ test "a match is stored with the very colors that were on the canvas, and the ti
 }
 
 test "after a match there's a whole rest, and then a new color with a fresh swatch" {
-  tab = open_first_ghost()
+  tab = open_at(:trial, headings.ghost)
   tab.press("left")
   mark_fade(tab)
   tab.press("space")
@@ -111,7 +101,7 @@ test "after a match there's a whole rest, and then a new color with a fresh swat
 }
 
 test "dragging on the field moves the swatch, until the pointer is let go" {
-  tab = open_first_ghost()
+  tab = open_at(:trial, headings.ghost)
   tab.point_at(css(".field"), 100.0, 100.0)
   tab.pointer_down()
   tab.point_at(css(".field"), 150.0, 200.0)
@@ -122,7 +112,7 @@ test "dragging on the field moves the swatch, until the pointer is let go" {
 }
 
 test "the swatch takes the color that's pressed on the pad" {
-  tab = open_first_ghost()
+  tab = open_at(:trial, headings.ghost)
   side = tab.bounding_box(css(".pad")).width
   tab.point_at(css(".pad"), side * 0.25, side * 0.25)
   tab.pointer_down()
@@ -139,7 +129,7 @@ test "the swatch takes the color that's pressed on the pad" {
 }
 
 test "a double press marks the fade, but doesn't keep the match as well" {
-  tab = open_first_ghost()
+  tab = open_at(:trial, headings.ghost)
   tab.press("space")
   tab.press("space")
   wait(1s)
@@ -150,7 +140,7 @@ test "a double press marks the fade, but doesn't keep the match as well" {
 }
 
 test "a match that's kept during a glide has the color that the swatch was heading for" {
-  tab = open_first_ghost()
+  tab = open_at(:trial, headings.ghost)
   mark_fade(tab)
   tab.set_frame_rate(60)
   wait(500ms)
@@ -164,7 +154,7 @@ test "a match that's kept during a glide has the color that the swatch was headi
 }
 
 test "the second half of a double press can't land on Redo, and throw the match away" {
-  tab = open_first_ghost()
+  tab = open_at(:trial, headings.ghost)
   tab.click("It has faded")
   expect becomes_true(400ms, () => tab.is_visible("Redo"))
   tab.click("Redo")
@@ -173,7 +163,7 @@ test "the second half of a double press can't land on Redo, and throw the match 
 }
 
 test "a Space that's held down marks the fade, and does no more" {
-  tab = open_first_ghost()
+  tab = open_at(:trial, headings.ghost)
   tab.key_down("space")
   wait(1s)
   tab.key_repeat("space")
@@ -182,7 +172,7 @@ test "a Space that's held down marks the fade, and does no more" {
 }
 
 test "Redo stores nothing, and shows the same color after a rest" {
-  tab = open_first_ghost()
+  tab = open_at(:trial, headings.ghost)
   tab.press("left")
   mark_fade(tab)
   tab.press_in("Redo", "space")
@@ -192,7 +182,7 @@ test "Redo stores nothing, and shows the same color after a rest" {
 }
 
 test "Space still works after a button has been clicked" {
-  tab = open_first_ghost()
+  tab = open_at(:trial, headings.ghost)
   tab.click("It has faded")
   wait(1s)
   tab.press("space")
@@ -200,9 +190,7 @@ test "Space still works after a button has been clicked" {
 }
 
 test "stopping a stare and starting again doesn't skip the rest" {
-  tab = open_page()
-  tab.click("Find my ghost colors")
-  reach(tab, headings.stare)
+  tab = open_at(:trial, headings.stare)
   tab.press("escape")
   reach(tab, headings.welcome)
   tab.click("Find my ghost colors")
@@ -211,7 +199,7 @@ test "stopping a stare and starting again doesn't skip the rest" {
 }
 
 test "a drag that's held into the next trial doesn't bring the last swatch with it" {
-  tab = open_first_ghost()
+  tab = open_at(:trial, headings.ghost)
   for _ in 0..5 { tab.press("left") }
   tab.point_at(css(".field"), 100.0, 100.0)
   tab.pointer_down()
@@ -236,7 +224,7 @@ test "a rest is gray from edge to edge, and its ring shows the time that's left"
 }
 
 test "the swatch glides to a color that's far off, and doesn't jump" {
-  tab = open_first_ghost()
+  tab = open_at(:trial, headings.ghost)
   tab.set_frame_rate(60)
   wait(500ms)
   tab.point_at(css(".field"), 100.0, 100.0)
@@ -249,7 +237,7 @@ test "the swatch glides to a color that's far off, and doesn't jump" {
 }
 
 test "a stray touch doesn't end the drag that's going on" {
-  tab = open_first_ghost()
+  tab = open_at(:trial, headings.ghost)
   tab.finger_down(css(".field"), 100.0, 100.0)
   tab.finger_down(css(".field"), 10.0, 300.0, finger: 2)
   tab.finger_up(finger: 2)
@@ -259,7 +247,7 @@ test "a stray touch doesn't end the drag that's going on" {
 }
 
 test "a stray touch doesn't end a drag on the pad either" {
-  tab = open_first_ghost()
+  tab = open_at(:trial, headings.ghost)
   tab.finger_down(css(".pad"), 76.0, 76.0)
   tab.finger_down(css(".pad"), 76.0, 120.0, finger: 2)
   tab.finger_up(finger: 2)
@@ -269,7 +257,7 @@ test "a stray touch doesn't end a drag on the pad either" {
 }
 
 test "a pointer that's resting on the field doesn't undo the arrow keys" {
-  tab = open_first_ghost()
+  tab = open_at(:trial, headings.ghost)
   tab.point_at(css(".field"), 100.0, 100.0)
   tab.pointer_down()
   for _ in 0..5 { tab.press("left") }
@@ -279,7 +267,7 @@ test "a pointer that's resting on the field doesn't undo the arrow keys" {
 }
 
 test "a right click on the pad leaves the swatch as it was" {
-  tab = open_first_ghost()
+  tab = open_at(:trial, headings.ghost)
   tab.point_at(css(".pad"), 20.0, 76.0)
   tab.right_click(css(".pad"))
   wait(1s)
@@ -290,7 +278,7 @@ test "a right click on the pad leaves the swatch as it was" {
 test "in any mix of fingers, keys and right clicks, the swatch is the sum of the moves" {
   set_time_limit(120s)
   var chance = random.new(each(1, 2, 3))
-  tab = open_first_ghost()
+  tab = open_at(:trial, headings.ghost)
   field = css(".field")
   var a = 0, b = 0, fingers = Map<Int, (F64, F64)>()
   for _ in 0..30 {
@@ -329,7 +317,7 @@ test "in any mix of fingers, keys and right clicks, the swatch is the sum of the
 
 test "a slow drag that goes on past the swatch's limit keeps its hue" {
   set_time_limit(120s)
-  tab = open_first_ghost()
+  tab = open_at(:trial, headings.ghost)
   tab.point_at(css(".field"), 100.0, 400.0)
   tab.pointer_down()
   tab.point_at(css(".field"), 340.0, 330.0)
@@ -342,18 +330,16 @@ test "a slow drag that goes on past the swatch's limit keeps its hue" {
 }
 
 test "going to another tab after the mark leaves the swatch as it was" {
-  tab = open_first_ghost()
+  tab = open_at(:trial, headings.ghost)
   for _ in 0..5 { tab.press("left") }
   mark_fade(tab)
-  tab.hide()
-  wait(5s)
-  tab.show()
+  go_away(tab, 5s)
   tab.click("Keep this match")
   expect saved_matches(tab).map(it => it.ghost) == [color.Rgb { red: 147, green: 183, blue: 175 }]
 }
 
 test "a swatch that's one pixel off gray is offered as no color" {
-  tab = open_first_ghost()
+  tab = open_at(:trial, headings.ghost)
   mark_fade(tab)
   tab.point_at(css(".field"), 100.0, 100.0)
   tab.pointer_down()
@@ -367,7 +353,7 @@ test "a swatch that's one pixel off gray is offered as no color" {
 // one that's stored, as other tests show.
 test "all round gray, the button says that there was no color just when the swatch has none" {
   set_time_limit(120s)
-  tab = open_first_ghost()
+  tab = open_at(:trial, headings.ghost)
   mark_fade(tab)
   tab.point_at(css(".field"), 100.0, 100.0)
   tab.pointer_down()
@@ -384,7 +370,7 @@ test "all round gray, the button says that there was no color just when the swat
 
 test "a resize that slides the field or the pad under a held pointer leaves the swatch as it was" {
   set_time_limit(120s)
-  tab = open_first_ghost()
+  tab = open_at(:trial, headings.ghost)
   mark_fade(tab)
   (control, width, height) = each((".field", 1280, 500), (".pad", 640, 800), (".pad", 1200, 790))
   target = css(control)

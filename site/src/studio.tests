@@ -3,8 +3,8 @@ import ./color { Rgb, Tint, hex }
 import ./eyes { Eyes, Match }
 import ./headings
 import ./helpers {
-  color_in, heading, home_button, mark_fade, open_page, patch_color, reach, saved_matches,
-  skewed_matches, sky_color,
+  color_in, heading, home_button, mark_fade, open_at, open_page, patch_color, picture, reach,
+  saved_matches, skewed_matches, sky_color,
 }
 
 with test_tabs
@@ -88,10 +88,10 @@ test "a viewing is a rest, the painted picture, and then the gray one" {
   reach(tab, headings.stare)
   expect tab.is_visible(role(:img, "Evening coast, painted")) and sky_color(tab) == paint
   dot = tab.bounding_box(css(".dot"))
-  picture = tab.bounding_box(css(".field canvas"))
+  box = tab.bounding_box(picture)
   reach(tab, headings.gray)
   expect sky_color(tab) == hex(0x9aa9dc).gray()
-  expect tab.bounding_box(css(".dot")) == dot and tab.bounding_box(css(".field canvas")) == picture
+  expect tab.bounding_box(css(".dot")) == dot and tab.bounding_box(picture) == box
 
   // This person's ghosts last from 4 to 9 seconds, so the median is 6.5.
   wait(5500ms)
@@ -105,9 +105,8 @@ test "a viewing is a rest, the painted picture, and then the gray one" {
 test "the gray picture is left in peace for 4 to 15 seconds, even if Space is pressed" {
   set_time_limit(120s)
   (fade_ms, peace) = each((1000, 4s), (60_000, 15s))
-  tab = open_page(matches: skewed_matches(2).map(it => Match { ..it, fade_ms }))
-  tab.click("Watch it bloom")
-  reach(tab, headings.gray)
+  matches = skewed_matches(2).map(it => Match { ..it, fade_ms })
+  tab = open_at(:viewing, headings.gray, matches: matches)
   tab.press("space")
   wait(peace - 1200ms)
   expect heading(tab) == headings.gray
@@ -153,5 +152,5 @@ test "the landscape that's stared at is the arrangement that was chosen" {
   chosen = row.map(x => color_in(tab, css(".easel canvas:last-child"), x, 0.3))
   tab.click("Watch it bloom")
   reach(tab, headings.stare)
-  expect row.map(x => color_in(tab, css(".field canvas"), x, 0.3)) == chosen
+  expect row.map(x => color_in(tab, picture, x, 0.3)) == chosen
 }
