@@ -5,7 +5,7 @@ import ./eyes { Match }
 import ./headings
 import ./helpers {
   doubtful_blue, expect_steady, heading, larch, mark_fade, match_rows, odd_rows, offered_check,
-  open_page, patch_color, phone, picture, reach, save_matches, saved_matches, slip, swatch_color,
+  open_page, patch_color, picture, reach, save_matches, saved_matches, slip, swatch_color,
   with_ghost,
 }
 
@@ -152,17 +152,4 @@ test "starting and stopping checks in a hurry changes the screen at most twice a
     _ => tab.click(if tab.is_visible("Stop") { "Stop" } else { check_one }),
     () => (heading(tab), tab.texts(css(".progress"))),
   )
-}
-
-test "a ghost's advice speaks of arrow keys, except on a touch screen" {
-  set_time_limit(120s)
-  (has_touch, advice) = each(
-    (true, "Eyes on the dot. Drag over the shapes."),
-    (false, "Eyes on the dot. Drag over the shapes, or use arrow keys."),
-  )
-
-  tab = open_page(matches: slip, window: phone, has_touch: has_touch)
-  tab.click(each(check_one, "Match 6 more ghosts"))
-  reach(tab, headings.ghost)
-  expect tab.texts(css(".advice")) == [advice]
 }

@@ -1,15 +1,24 @@
-// Where things are on the stage, in windows of every size.
+// Where things are, in windows of every size.
 import test_tabs { BoundingBox, BrowserTab, css, role, wait }
 import ./headings
-import ./helpers { heading, mark_fade, open_at, picture, reach, saved_matches, slip }
+import ./helpers {
+  heading, home_button, mark_fade, open_at, open_page, picture, reach, saved_matches,
+  skewed_matches, slip,
+}
 
 with test_tabs
 
-fn is_within(inner: BoundingBox, outer: BoundingBox) -> Bool {
-  inner.x >= outer.x - 0.5
-    and inner.x + inner.width <= outer.x + outer.width + 0.5
-    and inner.y >= outer.y - 0.5
-    and inner.y + inner.height <= outer.y + outer.height + 0.5
+const stage_parts = css("canvas, button, h1, p")
+
+fn window_box(width: Int, height: Int) -> BoundingBox {
+  BoundingBox { x: 0.0, y: 0.0, width: F64(width), height: F64(height) }
+}
+
+fn expect_inside(boxes: [BoundingBox], outer: BoundingBox) {
+  for box in boxes {
+    expect box.x >= outer.x and box.x + box.width <= outer.x + outer.width + 0.5
+    expect box.y >= outer.y and box.y + box.height <= outer.y + outer.height + 0.5
+  }
 }
 
 fn expect_laid_out(tab: BrowserTab) {
@@ -19,18 +28,43 @@ fn expect_laid_out(tab: BrowserTab) {
 
 // All that's shown is in the window, and clear of the rest.
 fn expect_all_clear(tab: BrowserTab) {
-  stage = tab.bounding_box(css("main"))
-  parts = tab.bounding_boxes(css("canvas, button, h1, p"))
-  for i, part in parts {
-    expect is_within(part, stage)
-    expect not parts[..i].any(it => it.overlaps(part))
-  }
+  parts = tab.bounding_boxes(stage_parts)
+  expect_inside(parts, tab.bounding_box(css("main")))
+  for i, part in parts { expect not parts[..i].any(it => it.overlaps(part)) }
 }
 
 // Each shape lies in the left 415 of the picture's 900 parts.
 fn expect_dot_clear(tab: BrowserTab) {
   box = tab.bounding_box(picture)
   expect tab.bounding_box(css(".dot")).x > box.x + box.width * 415.0 / 900.0
+}
+
+test "the page fits a phone either way up, and the dot keeps still" {
+  set_time_limit(120s)
+  (width, height) = each((360, 640), (740, 340))
+  tab = open_page(matches: skewed_matches(2), window: (width, height))
+  expect not tab.overflows_horizontally(css("html"))
+  tab.click(home_button)
+  reach(tab, headings.welcome)
+  expect not tab.overflows_horizontally(css("html"))
+
+  tab.click("Match more ghosts")
+  reach(tab, headings.stare)
+  dot = tab.bounding_box(css(".dot"))
+  reach(tab, headings.ghost)
+  expect tab.bounding_box(css(".dot")) == dot
+  expect_inside(tab.bounding_boxes(stage_parts), window_box(width, height))
+  tab.press("left")
+  mark_fade(tab)
+  expect_inside(tab.bounding_boxes(stage_parts), window_box(width, height))
+}
+
+test "on a phone, Just show me shows the landscape" {
+  tab = open_page(window: (360, 640))
+  tab.scroll_by(css("h1"), 0.0, 350.0)
+  tab.click("Just show me")
+  reach(tab, headings.typical_studio)
+  expect_inside(tab.bounding_boxes(css(".easel")), window_box(360, 640))
 }
 
 test "a whole trial fits a tiny window, and the dot keeps still" {
@@ -141,7 +175,7 @@ fn fail_to_save(tab: BrowserTab) {
 // The whole notice can be read, and it lies over nothing else.
 fn expect_notice_clear(tab: BrowserTab) {
   notice = tab.bounding_box(css("[role]:not(:has([role]))", showing: unsaved))
-  expect is_within(notice, tab.bounding_box(css("main")))
+  expect_inside([notice], tab.bounding_box(css("main")))
   others = tab.bounding_boxes(css("main :is(canvas, button, h1, p):not(.notices *)"))
   expect not others.any(it => it.overlaps(notice))
 }

@@ -1,9 +1,10 @@
 // What spoils a step of a trial or a viewing, and what doesn't.
-import test_tabs { BrowserTab, css, wait }
+import test_tabs { BrowserTab, becomes_true, css, wait }
+import ./color
 import ./headings
 import ./helpers {
-  Start, expect_steady, heading, leave_window, mark_fade, open_at, open_page, patch_color, phone,
-  picture, reach, saved_matches,
+  Start, expect_steady, go_away, heading, leave_window, mark_fade, open_at, open_page, patch_color,
+  phone, picture, reach, saved_matches,
 }
 
 with test_tabs
@@ -17,6 +18,86 @@ const narrow = (400, 800)
 
 fn expect_paused(tab: BrowserTab, why: Str) {
   expect heading(tab) == headings.paused and tab.is_visible(why) and saved_matches(tab).is_empty()
+}
+
+test "going to another tab spoils a stare, which then starts again from its rest" {
+  tab = open_at(:trial, headings.stare)
+  go_away(tab, 30s)
+  reach(tab, headings.paused)
+  tab.click("Start again")
+  wait(7900ms)
+  expect heading(tab) == headings.rest
+}
+
+test "going to another tab spoils each timed step, and a whole rest follows" {
+  set_time_limit(120s)
+  (button, step) = each(
+    ("Find my ghost colors", headings.rest),
+    ("Find my ghost colors", headings.ghost),
+    ("Watch it bloom", headings.rest),
+    ("Watch it bloom", headings.stare),
+  )
+
+  tab = open_page()
+  tab.click("Just show me")
+  reach(tab, headings.typical_studio)
+  tab.click(button)
+  reach(tab, step)
+  wait(5s)
+  go_away(tab, 1s)
+  wait(1s)
+  expect heading(tab) == headings.paused and patch_color(tab) is none
+  tab.press("space")
+  wait(7900ms)
+  expect heading(tab) == headings.rest
+  wait(1s)
+  expect heading(tab) == headings.stare and saved_matches(tab).is_empty()
+  expect tab.name_of(picture)
+    == if button == "Watch it bloom" { "Mountain lake, painted" } else { "Coral heart" }
+}
+
+test "going to another tab after the mark leaves the swatch as it was" {
+  tab = open_at(:trial, headings.ghost)
+  for _ in 0..5 { tab.press("left") }
+  mark_fade(tab)
+  go_away(tab, 5s)
+  tab.click("Keep this match")
+  expect saved_matches(tab).map(it => it.ghost) == [color.Rgb { red: 147, green: 183, blue: 175 }]
+}
+
+test "going to another window spoils just what going to another tab does" {
+  set_time_limit(120s)
+  (start, step, is_spoiled) = each(
+    (Start.trial, headings.rest, true),
+    (Start.trial, headings.stare, true),
+    (Start.trial, headings.ghost, true),
+    (Start.viewing, headings.stare, true),
+    (Start.trial, headings.marked, false),
+    (Start.viewing, headings.gray, false),
+  )
+
+  tab = open_at(start, step, window: narrow)
+
+  // The focus may move about within the page.
+  tab.focus("Stop")
+  tab.focus(css("main"))
+  wait(600ms)
+  expect heading(tab) == step
+  leave_window(tab)
+  wait(1s)
+  if is_spoiled { expect_paused(tab, away) } else { expect heading(tab) == step }
+}
+
+test "a rest that has been asked for doesn't begin once the window has been left" {
+  tab = open_at(:trial, headings.rest, window: narrow)
+  tab.hide()
+  tab.show()
+  wait(200ms)
+  tab.click("Start again")
+  expect heading(tab) == headings.paused
+  leave_window(tab)
+  wait(30s)
+  expect_paused(tab, away)
 }
 
 test "turning the phone late in a stare pauses it, and a whole rest follows" {
@@ -109,6 +190,27 @@ test "resizing in the first moment of a stare doesn't make its shape flash" {
   expect_paused(tab, resized)
 }
 
+test "spreading two fingers on the words pauses a stare" {
+  tab = open_at(:trial, headings.stare, window: phone, has_touch: true)
+  words = css("footer")
+  tab.finger_down(words, 145.0, 30.0)
+  tab.finger_down(words, 245.0, 30.0, finger: 2)
+  tab.finger_move(words, 95.0, 30.0)
+  tab.finger_move(words, 295.0, 30.0, finger: 2)
+  wait(1s)
+  expect_paused(tab, resized)
+}
+
+test "a page that stalls can't skip a rest" {
+  tab = open_at(:trial, headings.rest)
+
+  // Each of these frames counts as a quarter of a second, so the rest needs about 29 more.
+  tab.set_frame_rate(1)
+  wait(25s)
+  expect heading(tab) == headings.rest
+  expect becomes_true(10s, () => heading(tab) == headings.stare)
+}
+
 test "a ghost pauses at one frame a second" {
   tab = open_at(:trial, headings.ghost)
   tab.set_frame_rate(1)
@@ -169,50 +271,4 @@ test "a stall spoils no landscape, and no match that has been marked" {
   tab.set_frame_rate(1)
   wait(22s)
   expect heading(tab) == step
-}
-
-test "going to another window spoils just what going to another tab does" {
-  set_time_limit(120s)
-  (start, step, is_spoiled) = each(
-    (Start.trial, headings.rest, true),
-    (Start.trial, headings.stare, true),
-    (Start.trial, headings.ghost, true),
-    (Start.viewing, headings.stare, true),
-    (Start.trial, headings.marked, false),
-    (Start.viewing, headings.gray, false),
-  )
-
-  tab = open_at(start, step, window: narrow)
-
-  // The focus may move about within the page.
-  tab.focus("Stop")
-  tab.focus(css("main"))
-  wait(600ms)
-  expect heading(tab) == step
-  leave_window(tab)
-  wait(1s)
-  if is_spoiled { expect_paused(tab, away) } else { expect heading(tab) == step }
-}
-
-test "a rest that has been asked for doesn't begin once the window has been left" {
-  tab = open_at(:trial, headings.rest, window: narrow)
-  tab.hide()
-  tab.show()
-  wait(200ms)
-  tab.click("Start again")
-  expect heading(tab) == headings.paused
-  leave_window(tab)
-  wait(30s)
-  expect_paused(tab, away)
-}
-
-test "spreading two fingers on the words pauses a stare" {
-  tab = open_at(:trial, headings.stare, window: phone, has_touch: true)
-  words = css("footer")
-  tab.finger_down(words, 145.0, 30.0)
-  tab.finger_down(words, 245.0, 30.0, finger: 2)
-  tab.finger_move(words, 95.0, 30.0)
-  tab.finger_move(words, 295.0, 30.0, finger: 2)
-  wait(1s)
-  expect_paused(tab, resized)
 }
