@@ -1,6 +1,8 @@
 """Drives the built page in Chromium over its DevTools pipe, for what a page test can't set up."""
 import contextlib, functools, http.server, json, os, shutil, signal, subprocess, sys, tempfile
-import threading
+import threading, time
+
+import notebooks
 
 # The page gets a frame, and its clock moves, only when the script says so. So a stare is quick, and
 # a picture keeps still.
@@ -15,13 +17,13 @@ async function frame() {
 }
 """
 
-# A round of six matches, in which a thumb slipped on Blue.
-SLIP = """
-const rgb = color => ({red: color >> 16, green: color >> 8 & 255, blue: color & 255})
-localStorage.notebook = JSON.stringify({matches: [
-  [0xff8386, 0x79bbbf, 4000], [0x5ecb43, 0xc89cd2, 5000], [0x7daeff, 0xd999ac, 14000],
-  [0xe1a102, 0x94afdb, 6000], [0x05c5cd, 0xd0a09f, 12000], [0xe47dfb, 0x90bc86, 13000],
-].map(([color, ghost, fade_ms]) => ({stared_at: rgb(color), ghost: rgb(ghost), fade_ms}))})
+# This notes whether each menu would have opened, and then keeps it shut.
+MENUS = """
+let menus = []
+addEventListener("contextmenu", event => {
+  menus.push(event.defaultPrevented ? "refused" : "opened")
+  event.preventDefault()
+})
 """
 
 
@@ -31,12 +33,13 @@ class Files(http.server.SimpleHTTPRequestHandler):
 
 
 class Tab:
-    def __init__(self, browser, address, setup=""):
+    def __init__(self, browser, address, setup="", matches=()):
         self.browser, self.unread, self.last_id, self.session = browser, b"", 0, {}
         target = self.call("Target.createTarget", url="about:blank")
         self.session = self.call("Target.attachToTarget", flatten=True, **target)
         self.call("Page.enable")
-        self.call("Page.addScriptToEvaluateOnNewDocument", source=FRAMES + setup)
+        source = FRAMES + MENUS + (notebooks.saving(matches) if matches else "") + setup
+        self.call("Page.addScriptToEvaluateOnNewDocument", source=source)
         self.call("Page.navigate", url=address)
 
     def call(self, method, **params):
@@ -59,6 +62,11 @@ class Tab:
     def heading(self):
         return self.run("document.querySelector('h1')?.textContent ?? ''")["value"]
 
+    def words(self):
+        """The stage's heading, and the advice or the reason under it."""
+        advice = self.run("document.querySelector('footer p').textContent")["value"]
+        return f"{self.heading()}. {advice}"
+
     def reach(self, title):
         """Waits for a screen to come, and then until it takes answers."""
         while title not in self.heading():
@@ -69,6 +77,11 @@ class Tab:
         for _ in range(4 * seconds):
             self.run("frame()")
 
+    def wait_until(self, condition):
+        """Waits in real time, and gives the page no frames."""
+        while not self.run(condition)["value"]:
+            time.sleep(0.05)
+
     def click(self, label):
         self.run(f"""[...document.querySelectorAll('button')]
           .find(it => it.textContent.includes({json.dumps(label)})).click()""")
@@ -77,6 +90,27 @@ class Tab:
         for kind in ["keyDown", "keyUp"]:
             text = {"text": key} if kind == "keyDown" and len(key) == 1 else {}
             self.call("Input.dispatchKeyEvent", type=kind, key=key, **text)
+
+    @contextlib.contextmanager
+    def long_press(self, spot):
+        """Holds a finger down until it has asked for a menu, and lifts it when the block ends."""
+        earlier = self.run("menus.length")["value"]
+
+        # Chromium takes a touch for a long press only while it's standing in for a phone.
+        self.call("Emulation.setEmitTouchEventsForMouse", enabled=True, configuration="mobile")
+        finger = {"button": "left", "clickCount": 1, "x": int(spot["x"]), "y": int(spot["y"])}
+        self.call("Input.emulateTouchFromMouseEvent", type="mousePressed", **finger)
+        self.wait_until(f"menus.length > {earlier}")
+        yield
+        self.call("Input.emulateTouchFromMouseEvent", type="mouseReleased", **finger)
+
+        # If it stopped standing in during the lift, it would take the finger to be down for good.
+        self.wait_until("!document.querySelector(':active')")
+        self.call("Emulation.setEmitTouchEventsForMouse", enabled=False)
+
+    def take_menus(self):
+        """Whether each menu since the last call was "refused" by the page, or "opened"."""
+        return json.loads(self.run("JSON.stringify(menus.splice(0))")["value"])
 
     def resize(self, width, height):
         size = {"width": width, "height": height, "deviceScaleFactor": 1, "mobile": False}
@@ -129,7 +163,7 @@ class Mouse:
 
 @contextlib.contextmanager
 def tabs():
-    """Gives a function that opens the page in a new tab, after any script that it's passed."""
+    """Gives a function that opens the page in a new tab, with any script and matches to start."""
     signal.signal(signal.SIGALRM, lambda *_: sys.exit("The page never got to the next screen."))
     signal.alarm(240)
     names = [os.environ.get("CHROME_PATH"), os.environ.get("CHROME"), "chromium", "google-chrome"]
@@ -143,7 +177,10 @@ def tabs():
         # start its sandbox.
         command = ["sh", "-c", 'exec "$@" 3<&0 4>&1 </dev/null >/dev/null 2>&1', "sh", chromium]
         command += ["--headless", "--remote-debugging-pipe", f"--user-data-dir={profile}"]
-        command += ["--window-size=1280,900", "--disable-gpu-process-crash-limit"]
+        command += ["--window-size=1280,900"]
         command += ["--no-sandbox"] if os.geteuid() == 0 else []
+
+        # lost_pictures.py crashes the graphics many times, and Chromium would quit after a few.
+        command += ["--disable-gpu-process-crash-limit"]
         with subprocess.Popen(command, stdin=subprocess.PIPE, stdout=subprocess.PIPE) as browser:
             yield functools.partial(Tab, browser, f"http://127.0.0.1:{server.server_port}/")

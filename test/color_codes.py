@@ -3,6 +3,8 @@
 import sys
 
 import chromium
+from headings import STUDIO
+from notebooks import SLIP
 
 # A table puts dots after whatever runs into a cell's padding.
 FAULTS = """{
@@ -22,15 +24,12 @@ FAULTS = """{
   faults.find(Boolean) ?? ''
 }"""
 
-LONGEST_WORDS = """
-const notebook = JSON.parse(localStorage.notebook)
-notebook.matches.push({stared_at: rgb(0x123456), ghost: rgb(0xd999ac), fade_ms: 60000})
-localStorage.notebook = JSON.stringify(notebook)
-"""
+# Its row has the longest name and time, and is doubtful.
+LONGEST_WORDS = (0x123456, 0xD999AC, 60000)
 
 
 def find_faults(tab, widths):
-    tab.reach("Painted for")
+    tab.reach(STUDIO)
     for width in widths:
         tab.resize(width, 800)
         if fault := tab.run(FAULTS)["value"]:
@@ -38,10 +37,10 @@ def find_faults(tab, widths):
 
 
 with chromium.tabs() as open_tab:
-    faults = list(find_faults(open_tab(chromium.SLIP), [*range(320, 1400), 1920, 3840]))
+    faults = list(find_faults(open_tab(matches=SLIP), [*range(320, 1400), 1920, 3840]))
 
     # A touch screen has larger buttons, and its scroll bars take no room.
-    tab = open_tab(chromium.SLIP + LONGEST_WORDS)
+    tab = open_tab(matches=SLIP + [LONGEST_WORDS])
     tab.call("Emulation.setTouchEmulationEnabled", enabled=True)
     tab.call("Emulation.setScrollbarsHidden", hidden=True)
     faults += find_faults(tab, range(320, 1400, 5))

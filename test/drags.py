@@ -3,9 +3,9 @@
 import random
 
 import chromium
+from headings import GHOST, MARKED, WELCOME
 
 PUCK = "['left', 'top'].map(it => parseFloat(document.querySelector('.puck').style[it])).join()"
-NO_MENUS = "addEventListener('contextmenu', event => event.preventDefault())"
 
 
 def expect_swatch(tab, expected, after):
@@ -71,12 +71,12 @@ def check_any_mix(tab, chance):
 
 
 with chromium.tabs() as open_tab:
-    tab = open_tab(NO_MENUS)
+    tab = open_tab()
     tab.resize(1280, 800)
-    tab.reach("Colors That Are")
+    tab.reach(WELCOME)
     tab.click("Find my ghost colors")
-    tab.reach("Match the ghost")
+    tab.reach(GHOST)
     check_middle_button(tab)
     tab.press(" ")
-    tab.reach("It lasted")
+    tab.reach(MARKED)
     check_any_mix(tab, random.Random(1))

@@ -1,29 +1,30 @@
 #!/usr/bin/env python3
 """Checks a freeze that comes just as a step ends. A page test always has a frame before a press."""
 import chromium
+from headings import GHOST, PAUSED, STARE, WELCOME
 
 FREEZE = "now += 5000"
 
 with chromium.tabs() as open_tab:
     tab = open_tab()
-    tab.reach("Colors That Are")
+    tab.reach(WELCOME)
     tab.click("Find my ghost colors")
 
-    tab.reach("Keep your eyes")
+    tab.reach(STARE)
     tab.wait(14)
     tab.run(FREEZE)
     tab.wait(1)
-    assert tab.heading() == "Paused", f"A freeze as the stare ended led to: {tab.heading()}"
+    assert tab.heading() == PAUSED, f"A freeze as the stare ended led to: {tab.heading()}"
 
     tab.click("Start again")
-    tab.reach("Match the ghost")
+    tab.reach(GHOST)
     tab.run(FREEZE)
     tab.click("It has faded")
     tab.wait(1)
-    assert tab.heading() == "Paused", f"A freeze just before the mark led to: {tab.heading()}"
+    assert tab.heading() == PAUSED, f"A freeze just before the mark led to: {tab.heading()}"
 
     tab.click("Start again")
-    tab.reach("Match the ghost")
+    tab.reach(GHOST)
     tab.click("It has faded")
     tab.run(FREEZE)
     tab.wait(1)

@@ -1,18 +1,15 @@
 #!/usr/bin/env python3
 """Checks a slip, a vouch and a hold, with a notebook that nearly fills the browser's storage."""
 import chromium
+from headings import GRAY, STARE, STUDIO
+from notebooks import SLIP
 
-NOTEBOOK = """
-const rgb = color => ({red: color >> 16, green: color >> 8 & 255, blue: color & 255})
-const match = (color, ghost) => ({stared_at: rgb(color), ghost: rgb(ghost), fade_ms: 5000})
-const good = [match(0xff8386, 0x79bbbf), match(0x5ecb43, 0xc89cd2), match(0xe1a102, 0x94afdb)]
-const matches = [...Array.from({length: 35000}, (_, i) => good[i % 3]), match(0x7daeff, 0xd999ac)]
-localStorage.notebook = JSON.stringify({matches})
-"""
+CORAL, GREEN, BLUE, GOLD = [(color, ghost, 5000) for color, ghost, _ in SLIP[:4]]
+MATCHES = [[CORAL, GREEN, GOLD][i % 3] for i in range(35000)] + [BLUE]
 
 with chromium.tabs() as open_tab:
-    tab = open_tab(NOTEBOOK)
-    tab.reach("Painted for your eyes")
+    tab = open_tab(matches=MATCHES)
+    tab.reach(STUDIO)
     words = tab.run("document.querySelector('aside').textContent")["value"]
     assert "35,000 matches of yours. 1 match was left out" in words, words
     assert "Check 1 doubtful color" in words, words
@@ -32,9 +29,9 @@ with chromium.tabs() as open_tab:
     picture = "document.querySelector('.field canvas').toDataURL()"
     notebook = tab.run("localStorage.notebook")
     tab.click("Watch it bloom")
-    tab.reach("Keep your eyes")
+    tab.reach(STARE)
     stared_at = tab.run(picture)
-    tab.reach("Keep looking")
+    tab.reach(GRAY)
     assert tab.run(picture) != stared_at, "The picture didn't turn gray."
     tab.call("Input.dispatchKeyEvent", type="keyDown", key="ArrowDown")
     tab.wait(1)

@@ -3,8 +3,8 @@
 import sys, time
 
 import chromium
+from headings import BLOOMED, GHOST, MARKED, TYPICAL_STUDIO, WELCOME
 
-MENUS = "let menus = 0; addEventListener('contextmenu', it => { menus++; it.preventDefault() })"
 KEEP, REDO, STOP = "footer .primary", "footer .primary + button", "header > button"
 WORDS = ["h1", ".progress"]
 
@@ -41,15 +41,9 @@ def tap_with_two_fingers(tab, spot):
     tap(tab, spot, tab.spot(".dot"))
 
 
-def long_press(tab, spot):
-    tab.run("menus = 0")
-    tab.call("Emulation.setEmitTouchEventsForMouse", enabled=True, configuration="mobile")
-    finger = {"button": "left", "clickCount": 1, "x": int(spot["x"]), "y": int(spot["y"])}
-    tab.call("Input.emulateTouchFromMouseEvent", type="mousePressed", **finger)
-    while not tab.run("menus")["value"]:
-        time.sleep(0.1)
-    tab.call("Input.emulateTouchFromMouseEvent", type="mouseReleased", **finger)
-    tab.call("Emulation.setEmitTouchEventsForMouse", enabled=False)
+def rest_finger(tab, spot):
+    with tab.long_press(spot):
+        pass
 
 
 # The footer's buttons take no answer in a screen's first half second, which lasts all through this.
@@ -60,7 +54,7 @@ IGNORED = {
     slide_off: [KEEP, REDO, STOP, *WORDS],
     right_click: [KEEP, REDO, STOP, *WORDS, ".dot", ".pad"],
     middle_click: [KEEP, REDO, STOP, *WORDS, ".dot", ".pad"],
-    long_press: [REDO, STOP],
+    rest_finger: [REDO, STOP],
 }
 
 
@@ -80,7 +74,7 @@ def find_faults(tab):
 
 def check_double_click_into_studio(tab):
     tab.resize(390, 800)
-    for label, title in [("Stop", "Colors"), ("Just show", "Painted"), ("Watch it", "no color")]:
+    for label, title in [("Stop", WELCOME), ("Just show", TYPICAL_STUDIO), ("Watch it", BLOOMED)]:
         tab.click(label)
         tab.reach(title)
 
@@ -93,20 +87,20 @@ def check_double_click_into_studio(tab):
     assert tab.run(under)["value"], "The second click landed on no button of the studio's."
     tab.press(" ")
     tab.wait(1)
-    assert tab.heading().startswith("Painted"), f"After a double click, Space gave: {tab.heading()}"
+    assert tab.heading() == TYPICAL_STUDIO, f"After a double click, Space gave: {tab.heading()}"
 
 
 with chromium.tabs() as open_tab:
-    tab = open_tab(MENUS)
+    tab = open_tab()
     tab.resize(1280, 800)
-    tab.reach("Colors That Are")
+    tab.reach(WELCOME)
     tab.click("Find my ghost colors")
-    tab.reach("Match the ghost")
+    tab.reach(GHOST)
     tab.press(" ")
     tab.run("frame()")
     faults = list(find_faults(tab))
     tab.wait(1)
-    assert tab.heading().startswith("It lasted"), f"A press was answered: {tab.heading()}"
+    assert tab.heading().startswith(MARKED), f"A press was answered: {tab.heading()}"
     check_double_click_into_studio(tab)
 
 sys.exit("\n".join(faults) or 0)

@@ -1,11 +1,10 @@
 #!/usr/bin/env python3
 """Checks what a restart of the browser's graphics does. A page test can't take a canvas away."""
-import time
-
 import chromium
+from headings import GHOST, GRAY, MARKED, PAUSED, REST, STARE, STUDIO, WELCOME
+from notebooks import SLIP
 
-LOST = "The picture was lost, so this one will start again from its rest."
-REST, STARE, GHOST = "Rest your eyes", "Keep your eyes on the dot", "Match the ghost"
+LOST = "Paused. The picture was lost, so this one will start again from its rest."
 
 COUNTS = """
 let counts = {}
@@ -20,8 +19,7 @@ NEVER_RESTORE = "addEventListener('contextlost', it => it.preventDefault(), true
 
 
 def wait_for_every_canvas(tab, event):
-    while tab.run(f"counts.{event} < document.querySelectorAll('canvas').length")["value"]:
-        time.sleep(0.05)
+    tab.wait_until(f"counts.{event} >= document.querySelectorAll('canvas').length")
 
 
 def lose_graphics(tab):
@@ -41,8 +39,7 @@ def expect_pause(tab):
 
 
 def expect_paused(tab):
-    words = tab.run("document.querySelector('footer p').textContent")["value"]
-    assert (tab.heading(), words) == ("Paused", LOST), f"The page says: {tab.heading()}. {words}"
+    assert tab.words() == LOST, f"The page says: {tab.words()}"
 
 
 def expect_recovery(tab, title):
@@ -57,12 +54,12 @@ def expect_recovery(tab, title):
 
 
 def check_trial(tab):
-    expect_recovery(tab, "Colors That Are")
+    expect_recovery(tab, WELCOME)
     tab.click("Find my ghost colors")
     expect_recovery(tab, REST)
     tab.reach(STARE)
     expect_pause(tab)
-    expect_recovery(tab, "Paused")
+    expect_recovery(tab, PAUSED)
     tab.click("Start again")
     tab.wait(8)
     assert tab.heading() == REST
@@ -76,21 +73,21 @@ def check_trial(tab):
     tab.reach(GHOST)
     for key in ["ArrowLeft"] * 6 + [" "]:
         tab.press(key)
-    expect_recovery(tab, "It lasted")
+    expect_recovery(tab, MARKED)
     tab.press(" ")
     assert tab.saved_ghosts() == ["#8db8af"]
 
 
 def check_viewing(tab):
     sky = lambda: tab.color("canvas", 0.01, 0.01)
-    expect_recovery(tab, "Painted for your eyes")
+    expect_recovery(tab, STUDIO)
     assert sky() == "#ef972c"
     tab.click("Watch it bloom")
     expect_recovery(tab, REST)
     tab.reach(STARE)
     expect_pause(tab)
     tab.click("Start again")
-    expect_recovery(tab, "Keep looking at the dot")
+    expect_recovery(tab, GRAY)
     assert sky() == "#b9b9b9"
     tab.call("Input.dispatchKeyEvent", type="keyDown", key="ArrowDown")
     expect_recovery(tab, STARE)
@@ -98,7 +95,7 @@ def check_viewing(tab):
 
 
 def check_picture_that_stays_away(tab):
-    tab.reach("Painted for your eyes")
+    tab.reach(STUDIO)
     tab.click("Watch it bloom")
     tab.reach(REST)
     lose_graphics(tab)
@@ -111,15 +108,15 @@ def check_picture_that_stays_away(tab):
 
     # The next stage has a new canvas.
     tab.click("Stop")
-    tab.reach("Painted for your eyes")
+    tab.reach(STUDIO)
     tab.click("Watch it bloom")
-    tab.reach("Keep looking at the dot")
+    tab.reach(GRAY)
 
 
-for check, setup in [
-    (check_trial, ""),
-    (check_viewing, chromium.SLIP),
-    (check_picture_that_stays_away, chromium.SLIP + NEVER_RESTORE),
+for check, setup, matches in [
+    (check_trial, "", []),
+    (check_viewing, "", SLIP),
+    (check_picture_that_stays_away, NEVER_RESTORE, SLIP),
 ]:
     with chromium.tabs() as open_tab:
-        check(open_tab(COUNTS + setup))
+        check(open_tab(COUNTS + setup, matches))

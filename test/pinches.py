@@ -1,10 +1,10 @@
 #!/usr/bin/env python3
 """Checks a trackpad's pinch, and a zoom that stays. A page test has neither."""
 import chromium
+from headings import GHOST, GRAY, MARKED, REST, STARE, STUDIO
+from notebooks import SLIP
 
 RESIZED = "Paused. The picture changed size, so this one will start again from its rest."
-REST, STARE, GHOST = "Rest your eyes", "Keep your eyes on the dot", "Match the ghost"
-MARKED, GRAY = "It lasted", "Keep looking at the dot"
 TRIAL, VIEWING = "more ghosts", "Watch it bloom"
 
 STEPS = [
@@ -46,8 +46,7 @@ def expect_zoom(tab, scale):
 
 def expect_step(tab, expected, after):
     tab.wait(1)
-    words = tab.run("document.querySelector('footer p').textContent")["value"]
-    seen = f"{tab.heading()}. {words}"
+    seen = tab.words()
     assert seen.startswith(expected), f"After {after}, the page says: {seen}"
 
 
@@ -66,7 +65,7 @@ def check_trackpad(tab):
 
 def go_to(tab, subject, step):
     tab.click("Stop")
-    tab.reach("Painted for")
+    tab.reach(STUDIO)
     tab.click(subject)
     tab.reach(REST)
     if step == MARKED:
@@ -92,8 +91,8 @@ def check_every_step(tab):
 
 
 with chromium.tabs() as open_tab:
-    tab = open_tab(chromium.SLIP)
+    tab = open_tab(matches=SLIP)
     tab.resize(1280, 800)
-    tab.reach("Painted for")
+    tab.reach(STUDIO)
     check_trackpad(tab)
     check_every_step(tab)

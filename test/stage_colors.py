@@ -3,6 +3,7 @@
 import base64, sys, zlib
 
 import chromium
+from headings import BLOOMED, GHOST, GRAY, MARKED, REST, STARE, STUDIO, WELCOME
 
 SETTINGS = {
     "dark mode": {"scheme": "dark"},
@@ -53,18 +54,18 @@ def compare(tab, title):
 
 
 def find_faults(tab):
-    tab.reach("Colors That Are")
+    tab.reach(WELCOME)
     tab.click("Find my ghost colors")
-    for title in ["Rest your eyes", "Keep your eyes", "Match the ghost"]:
+    for title in [REST, STARE, GHOST]:
         yield from compare(tab, title)
     tab.click("It has faded")
-    yield from compare(tab, "It lasted")
+    yield from compare(tab, MARKED)
     tab.click("I saw no color")
-    tab.reach("Rest your eyes")
+    tab.reach(REST)
     tab.click("Stop")
-    tab.reach("Painted for")
+    tab.reach(STUDIO)
     tab.click("Watch it bloom")
-    for title in ["Rest your eyes", "Keep your eyes", "Keep looking", "There's no color"]:
+    for title in [REST, STARE, GRAY, BLOOMED]:
         yield from compare(tab, title)
 
 

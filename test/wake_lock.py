@@ -1,6 +1,7 @@
 #!/usr/bin/env python3
 """Checks when the page keeps the screen awake, against a stand-in for the browser's wake lock."""
 import chromium
+from headings import BLOOMED, GHOST, GRAY, MARKED, PAUSED, REST, STARE, TYPICAL_STUDIO, WELCOME
 
 # As in a browser, a hidden page loses its locks and is refused new ones.
 WAKE_LOCK = """
@@ -27,10 +28,10 @@ WakeLock.prototype.request = async type => {
 
 def begin(open_tab, setup):
     tab = open_tab(WAKE_LOCK + setup)
-    tab.reach("Colors That Are")
+    tab.reach(WELCOME)
     expect_locks(tab, 0)
     tab.click("Find my ghost colors")
-    tab.reach("Rest your eyes")
+    tab.reach(REST)
     return tab
 
 
@@ -48,45 +49,45 @@ def check_each_screen(tab):
     expect_locks(tab, 1)
     for interrupt in [hide_and_show, lambda tab: tab.run("dispatchEvent(new Event('blur'))")]:
         interrupt(tab)
-        tab.reach("Paused")
+        tab.reach(PAUSED)
         expect_locks(tab, 0)
         tab.click("Start again")
-        tab.reach("Rest your eyes")
+        tab.reach(REST)
         expect_locks(tab, 1)
 
-    tab.reach("Match the ghost")
+    tab.reach(GHOST)
     expect_locks(tab, 1)
     tab.click("It has faded")
-    tab.reach("It lasted")
+    tab.reach(MARKED)
     hide_and_show(tab)
     tab.wait(1)
     expect_locks(tab, 1)
     tab.click("Stop")
-    tab.reach("Colors That Are")
+    tab.reach(WELCOME)
     expect_locks(tab, 0)
 
     tab.click("Just show me")
-    tab.reach("Painted for")
+    tab.reach(TYPICAL_STUDIO)
     expect_locks(tab, 0)
     tab.click("Watch it bloom")
-    for title in ["Rest your eyes", "Keep your eyes", "Keep looking", "There's no color"]:
+    for title in [REST, STARE, GRAY, BLOOMED]:
         tab.reach(title)
         expect_locks(tab, 1)
     tab.click("See the prediction")
-    tab.reach("Painted for")
+    tab.reach(TYPICAL_STUDIO)
     expect_locks(tab, 0)
 
 
 def check_late_grant(tab):
     tab.click("Stop")
-    tab.reach("Colors That Are")
+    tab.reach(WELCOME)
     tab.run("grant()")
     tab.wait(1)
     expect_locks(tab, 0)
 
 
 def check_silence(tab):
-    tab.reach("Keep your eyes")
+    tab.reach(STARE)
     said = " ".join(tab.run("document.body.innerText")["value"].split())
     usual = "Ghost 1 of 6 Stop Keep your eyes on the dot Blink if you need to, but don't look away."
     assert said == usual, f"Without a lock, the page says: {said}"
