@@ -59,6 +59,11 @@ class Tab:
         reply = self.call("Runtime.evaluate", expression=code, awaitPromise=True)
         return sys.exit(f"{code}: {reply}") if "exceptionDetails" in reply else reply["result"]
 
+    def reload(self):
+        # Otherwise the old page's heading could be taken for the new one's.
+        self.run("document.querySelector('h1').remove()")
+        self.call("Page.reload")
+
     def heading(self):
         return self.run("document.querySelector('h1')?.textContent ?? ''")["value"]
 
@@ -130,6 +135,11 @@ class Tab:
           it.getContext('2d').getImageData(x, y, 1, 1).data.join()
         }}""")
         return "#" + bytes(map(int, pixel["value"].split(",")))[:3].hex()
+
+    def pictures(self, selector="canvas"):
+        """Every pixel of each of these canvases."""
+        canvases = f"[...document.querySelectorAll({json.dumps(selector)})]"
+        return self.run(f"{canvases}.map(it => it.toDataURL()).join(' ')")["value"].split()
 
     def saved_ghosts(self):
         notebook = json.loads(self.run("localStorage.notebook ?? '{}'")["value"])

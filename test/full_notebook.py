@@ -26,14 +26,13 @@ with chromium.tabs() as open_tab:
     assert tab.run("JSON.parse(localStorage.notebook).matches.at(-1).is_vouched")["value"]
 
     # A hold brings back every pixel of the stare, and saves nothing.
-    picture = "document.querySelector('.field canvas').toDataURL()"
     notebook = tab.run("localStorage.notebook")
     tab.click("Watch it bloom")
     tab.reach(STARE)
-    stared_at = tab.run(picture)
+    stared_at = tab.pictures()
     tab.reach(GRAY)
-    assert tab.run(picture) != stared_at, "The picture didn't turn gray."
+    assert tab.pictures() != stared_at, "The picture didn't turn gray."
     tab.call("Input.dispatchKeyEvent", type="keyDown", key="ArrowDown")
     tab.wait(1)
-    assert tab.run(picture) == stared_at, "The hold didn't give the picture that was stared at."
+    assert tab.pictures() == stared_at, "The hold didn't give the picture that was stared at."
     assert tab.run("localStorage.notebook") == notebook, "The hold changed the notebook."

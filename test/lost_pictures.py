@@ -12,7 +12,6 @@ for (const name of ["contextlost", "contextrestored"]) {
   addEventListener(name, () => counts[name]++, true)
 }
 """
-PICTURES = "[...document.querySelectorAll('canvas')].map(it => it.toDataURL()).join()"
 
 # A browser doesn't restore a canvas whose loss was canceled.
 NEVER_RESTORE = "addEventListener('contextlost', it => it.preventDefault(), true)"
@@ -45,12 +44,12 @@ def expect_paused(tab):
 def expect_recovery(tab, title):
     """The screen goes on, and every pixel of every canvas comes back."""
     tab.reach(title)
-    pictures = tab.run(PICTURES)
+    pictures = tab.pictures()
     lose_graphics(tab)
     wait_for_every_canvas(tab, "contextrestored")
     tab.wait(1)
     assert title in tab.heading(), f'"{title}" led to: {tab.heading()}'
-    assert tab.run(PICTURES) == pictures, f'On "{title}", the pictures didn\'t come back.'
+    assert tab.pictures() == pictures, f'On "{title}", the pictures didn\'t come back.'
 
 
 def check_trial(tab):

@@ -3,8 +3,8 @@ import test_tabs { css, role }
 import ./color
 import ./headings
 import ./helpers {
-  home_button, mark_fade, open_page, patch_color, reach, saved_matches, skewed_matches,
-  swatch_color,
+  click_and_wait, heading, home_button, mark_fade, open_page, patch_color, reach, saved_matches,
+  skewed_matches, swatch_color,
 }
 
 with test_tabs
@@ -43,6 +43,18 @@ test "someone in a hurry can watch a landscape that's painted for typical eyes" 
   reach(tab, headings.typical_studio)
   tab.click(home_button)
   reach(tab, headings.welcome)
+}
+
+test "with no matches, Stop leads from a trial to the first screen, and from a viewing to the studio" {
+  tab = open_page()
+  for button in ["Just show me", "Find my ghost colors", "Stop"] { click_and_wait(tab, button) }
+  expect heading(tab) == headings.welcome
+  for button in ["Just show me", "Summer fields", "Wanted", "Watch it bloom", "Stop"] {
+    click_and_wait(tab, button)
+  }
+
+  expect heading(tab) == headings.typical_studio
+  expect tab.name_of(css(".easel")) == "Summer fields, painted"
 }
 
 test "random use doesn't break the page" {

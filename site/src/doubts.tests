@@ -4,8 +4,9 @@ import ./color { Rgb }
 import ./eyes { Match }
 import ./headings
 import ./helpers {
-  color_in, doubtful_blue, expect_steady, heading, home_button, larch, odd_rows, offered_check,
-  open_page, paint_rows, reach, save_matches, saved_matches, sky_color, slip, with_ghost,
+  click_and_wait, color_in, doubtful_blue, expect_steady, heading, home_button, larch, odd_rows,
+  offered_check, open_page, paint_rows, reach, save_matches, saved_matches, sky_color, slip,
+  with_ghost,
 }
 
 with test_tabs
@@ -112,11 +113,6 @@ test "the list's words change at just over 50 from the usual ghost, and 30 from 
     wait(1s)
     expect odd_rows(tab) == words
   }
-}
-
-fn click_and_wait(tab: BrowserTab, target: Str) {
-  tab.click(target)
-  wait(1s)
 }
 
 fn expect_trusted(tab: BrowserTab) {

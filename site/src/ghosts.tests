@@ -1,9 +1,9 @@
-import test_tabs { css, in_row, open_tab, role, wait }
+import test_tabs { BrowserTab, css, in_row, open_tab, role, wait }
 import ./color { Tint, hex }
 import ./headings
 import ./helpers {
-  color_in, expect_steady, home_button, match_rows, open_page, reach, save_matches, saved_matches,
-  skewed_matches, sky_color,
+  click_and_wait, color_in, expect_steady, home_button, match_rows, open_page, reach, save_matches,
+  saved_matches, skewed_matches, sky_color, slip,
 }
 
 with test_tabs
@@ -55,6 +55,23 @@ test "the right match is removed when the table has been sorted" {
   expect tab.texts(match_rows)[0].starts_with("Blue")
   tab.click(in_row("Blue", css("button")))
   expect saved_matches(tab) == skewed_matches(2)
+}
+
+fn listed_colors(tab: BrowserTab) -> Text { tab.texts(css(".title > span")).join(", ") }
+
+test "the list keeps its order from screen to screen, until a reload" {
+  by_time = "Coral, Green, Gold, Teal, Orchid, Blue"
+  tab = open_page(matches: slip)
+  click_and_wait(tab, "It lasted")
+  expect listed_colors(tab) == by_time
+  for (way_out, way_back) in [("Watch it bloom", "Stop"), (home_button, "My landscapes")] {
+    click_and_wait(tab, way_out)
+    click_and_wait(tab, way_back)
+    expect listed_colors(tab) == by_time
+  }
+
+  tab.reload()
+  expect listed_colors(tab) == "Coral, Green, Blue, Gold, Teal, Orchid"
 }
 
 test "starting over asks first, and then repaints for typical eyes" {

@@ -96,6 +96,17 @@ pub fn saved_matches(tab: BrowserTab) -> List<Match> {
 
 pub fn saved_ghosts(tab: BrowserTab) -> List<Rgb> { saved_matches(tab).map(it => it.ghost) }
 
+// The color that was stared at and the ghost, of each saved match.
+pub fn saved_colors(tab: BrowserTab) -> List<(Rgb, Rgb)> {
+  saved_matches(tab).map(it => (it.stared_at, it.ghost))
+}
+
+// Clicks, and lets the screen follow.
+pub fn click_and_wait(tab: BrowserTab, target: Str) {
+  tab.click(target)
+  wait(1s)
+}
+
 pub fn mark_fade(tab: BrowserTab) {
   tab.press("space")
   wait(1s)
@@ -136,6 +147,10 @@ pub const slip: List<Match> = [
 ]
 
 pub fn with_ghost(matched: Match, ghost: u32) -> Match { Match { ..matched, ghost: hex(ghost) } }
+
+// The color of the Mountain lake's sky once it has turned gray, and as it's painted for the slip.
+pub const gray_sky = hex(0xb9b9b9)
+pub const slip_sky = hex(0xef972c)
 
 // The code of the paint for the Mountain lake's larches.
 pub fn larch(tab: BrowserTab) -> Text { tab.texts(in_row("Larch", css(".sample")))[1] }

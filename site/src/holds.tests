@@ -4,14 +4,11 @@ import test_tabs { BoundingBox, BrowserTab, becomes_true, css, wait }
 import ./color { Rgb, hex }
 import ./headings
 import ./helpers {
-  color_in, expect_steady, go_away, heading, open_at, open_page, picture, reach, save_matches,
-  saved_matches, sky_color, slip,
+  click_and_wait, color_in, expect_steady, go_away, gray_sky, heading, mark_fade, open_at,
+  open_page, picture, reach, save_matches, saved_colors, saved_matches, sky_color, slip, slip_sky,
 }
 
 with test_tabs
-
-const gray_sky = hex(0xb9b9b9)
-const slip_sky = hex(0xef972c)
 
 fn expect_held(tab: BrowserTab, sky: Rgb = slip_sky) {
   expect sky_color(tab) == sky and heading(tab) == headings.stare
@@ -258,6 +255,35 @@ test "a touch that's interrupted lets go, and turning the phone doesn't" {
   expect_held(tab)
   tab.cancel_touch()
   expect_peace(tab, 6s)
+}
+
+test "a resize doesn't end the mouse's hold, though it ends its drag" {
+  set_time_limit(120s)
+  tab = open_at(:viewing, headings.gray, matches: slip)
+  tab.hover(css(".dot"))
+  tab.pointer_down()
+  wait(1s)
+  tab.resize(1000, 700)
+  tab.hover(css(".dot"))
+  wait(2s)
+  expect_held(tab)
+  tab.pointer_up()
+  wait(400ms)
+  expect_gray(tab)
+
+  tab.resize(1280, 800)
+  click_and_wait(tab, "Stop")
+  tab.click("Match 6 more ghosts")
+  reach(tab, headings.ghost)
+  mark_fade(tab)
+  tab.point_at(css(".field"), 640.0, 276.0)
+  tab.pointer_down()
+  tab.point_at(css(".field"), 560.0, 276.0)
+  tab.resize(1000, 700)
+  tab.point_at(css(".field"), 560.0, 356.0)
+  tab.pointer_up()
+  tab.press("space")
+  expect saved_colors(tab)[6] == (hex(0xff8a3f), hex(0x8db8af))
 }
 
 // Way 0 is the arrow, and the others are fingers. This keeps its own list of those that are down.
