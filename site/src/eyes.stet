@@ -33,8 +33,7 @@ const hue_focus = 8.0
 // However far off its hue, a match still says something about how strong someone's ghosts are.
 const least_weight = 0.01
 
-// What one match teaches. Its ghost is `along` times its color, plus `across` times that color
-// turned a quarter of the way round the hue circle.
+// What one match teaches: how its ghost is `turned` from its color, which has this hue.
 type Lesson { hue: F64, along: F64, across: F64 }
 
 pub type Eyes { lessons: List<Lesson> }
@@ -53,6 +52,13 @@ fn lesson_from(matched: Match) -> Lesson? {
   }
 }
 
+// `along` times a tint, plus `across` times that tint a quarter of the way round the hue circle.
+// It's left for the caller to round.
+fn turned(seen: Tint, along: F64, across: F64) -> (F64, F64) {
+  (a, b) = (F64(seen.a), F64(seen.b))
+  (along * a - across * b, along * b + across * a)
+}
+
 // Predicts a color's ghost by averaging the lessons, and heeding most those of the nearest hues.
 pub fn Eyes.ghost_of(self, paint: Rgb) -> Tint {
   seen = paint.tint()
@@ -65,8 +71,8 @@ pub fn Eyes.ghost_of(self, paint: Rgb) -> Tint {
     across += weight * lesson.across
   }
 
-  (a, b) = (F64(seen.a), F64(seen.b))
-  Tint.rounded((along * a - across * b) / total, (along * b + across * a) / total)
+  (a, b) = turned(seen, along, across)
+  Tint.rounded(a / total, b / total)
 }
 
 // The middle one of someone's lessons, which a few wild matches can't drag far.
@@ -85,9 +91,8 @@ pub fn usual_ghost(matches: [Match]) -> UsualGhost? {
 }
 
 pub fn UsualGhost.left_by(self, paint: Rgb) -> Tint {
-  seen = paint.tint()
-  (a, b) = (F64(seen.a), F64(seen.b))
-  Tint.rounded(@along * a - @across * b, @along * b + @across * a)
+  (a, b) = turned(paint.tint(), @along, @across)
+  Tint.rounded(a, b)
 }
 
 fn median(numbers: [F64]) -> F64 {
@@ -97,14 +102,9 @@ fn median(numbers: [F64]) -> F64 {
   (sorted[(sorted.size - 1) / 2] + sorted[sorted.size / 2]) / 2.0
 }
 
-// The median time that the ghosts lasted. A match that was left gray had no ghost to time.
+// The median time that the ghosts lasted, rounded down. A match left gray had no ghost to time.
 pub fn usual_fade_ms(matches: [Match]) -> Int {
-  times = matches.filter(it => it.ghost != color.neutral).map(it => Int(it.fade_ms)).sorted()
+  times = matches.filter(it => it.ghost != color.neutral).map(it => F64(it.fade_ms))
   if times.is_empty() { return assumed_fade_ms }
-  (times[(times.size - 1) / 2] + times[times.size / 2]) / 2
-}
-
-pub fn in_seconds(fade_ms: Int) -> Text {
-  if fade_ms >= longest_fade_ms { return "a minute or more" }
-  "{(F64(fade_ms) / 1000.0).to_fixed(1)} s"
+  median(times).floor().to_int_clamped()
 }

@@ -54,6 +54,7 @@ test "the usual fade is the median of the ghosts that were seen" {
   seen = [matched(red, teal, 60_000), matched(red, teal, 3000), matched(red, teal, 5000)]
   expect usual_fade_ms(seen) == 5000
   expect usual_fade_ms([seen[1], seen[2], matched(red, color.neutral, 900)]) == 4000
+  expect usual_fade_ms([seen[1], matched(red, teal, 3003)]) == 3001
   expect usual_fade_ms([]) == 8000
 }
 

@@ -13,6 +13,7 @@ import ./sitting
 import ./trials
 import ./verdicts { Verdict }
 import ./wheel
+import ./wording
 
 data Row { number: Int, name: Text, fade_ms: Int }
 Row is fields.Fields
@@ -83,7 +84,7 @@ view Matches(matches: List<Match>, order: Order) {
         "name" => <Title name={row.name} matched={matched} verdict={verdict}/>
         "stared_at" => <Chip shown={matched.stared_at}/>
         "ghost" => <Chip shown={matched.ghost}/>
-        "fade_ms" => "{eyes.in_seconds(matched.fade_ms)}"
+        "fade_ms" => "{wording.in_seconds(matched.fade_ms)}"
         else => <button
           class="ghost icon"
           aria-label="Remove match {row.number}"

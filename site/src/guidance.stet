@@ -1,10 +1,10 @@
 // The words and the controls under the stage's dot.
 import ./color
-import ./eyes
 import ./notebook
 import ./pad { Pad }
 import ./session { Reason, Screen }
 import ./sitting
+import ./wording
 
 pub view Guidance() {
   live words = words_for(sitting.screen)
@@ -44,7 +44,7 @@ fn words_for(screen: Screen) -> (Text, Text) {
     :staring(_) => ("Keep your eyes on the dot", "Blink if you need to, but don't look away.")
     :matching(_) => ("Match the ghost", "Eyes on the dot. Drag over the shapes")
     :reviewing(_, fade_ms) =>
-      ("It lasted {eyes.in_seconds(fade_ms)}", "You can still adjust the swatch from memory.")
+      ("It lasted {wording.in_seconds(fade_ms)}", "You can still adjust the swatch from memory.")
     :paused(_, reason) => ("Paused", "{cause(reason)}, so this one will start again from its rest.")
     :blooming(_) if sitting.has_bloomed =>
       ("There's no color in this picture", "Any that you saw was your own.")
