@@ -8,7 +8,8 @@ import ./canvas { Canvas }
 import ./chip { Chip }
 import ./eyes { Match }
 import ./notebook
-import ./session { Order }
+import ./screens { Order }
+import ./session
 import ./sitting
 import ./trials
 import ./verdicts { Verdict }

@@ -2,7 +2,7 @@
 import ./color
 import ./notebook
 import ./pad { Pad }
-import ./session { Reason, Screen }
+import ./screens { Reason, Screen }
 import ./sitting
 import ./wording
 

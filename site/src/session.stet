@@ -1,38 +1,15 @@
 // Decides what's on the screen, and when it may change. The page draws a session's screen, painted
 // for that session's matches and with its swatch, and has no other way to change it.
 import ./eyes { FadeMs, Match }
-import ./scene { Look, Scene }
+import ./screens { Reason, Screen }
 import ./swatch { Swatch }
 import ./trials { Trial }
 
 pub const steady_ms = 500
-pub const rest_ms = 8000
-const patch_stare_ms = 15_000
-const landscape_stare_ms = 20_000
 const most_behind_ms = 1000
-
-// What's stared at.
-pub type Subject = trial(Trial) | landscape(Scene)
-
-// The order of the studio's list of matches, as a data table writes it.
-pub type Order = Text
-
-// Why a step was spoiled.
-pub type Reason = away | resized | stalled | lost
 
 // A way of holding a landscape, to bring its paint back. A pointer is a finger or the mouse.
 pub type Hold = arrow | pointer(id: Int)
-
-pub type Screen =
-  | welcome
-  | studio(Scene, Look, Order)
-  | paused(Subject, Reason)
-  | resting(Subject)
-  | staring(Subject)
-  | matching(Trial)
-  | reviewing(Trial, FadeMs)
-  | blooming(Scene)
-  | topping_up(Scene)
 
 // The width of the stage's picture, and the least and most that it has been since a stare began.
 data Widths { now: Size = 0, least: Size = 0, most: Size = 0 }
@@ -136,63 +113,6 @@ spec fn may_follow(was: Screen, age_ms: Int, next: Screen) -> Bool {
     :topping_up(scene) => was == :blooming(scene)
     :reviewing(trial, fade_ms) => was == :matching(trial) and fade_ms <= age_ms
     else => true
-  }
-}
-
-// The other screens are steps of a trial or a viewing, and come only in their turn.
-pub fn Screen.is_free_to_enter(self) -> Bool {
-  self is :welcome | :studio(_, _, _) | :paused(_, _) | :resting(_)
-}
-
-// What the screen is a step of, unless it's off the stage.
-pub fn Screen.subject(self) -> Subject? {
-  match self {
-    :welcome | :studio(_, _, _) => none
-    :paused(subject, _) | :resting(subject) | :staring(subject) => subject
-    :matching(trial) | :reviewing(trial, _) => :trial(trial)
-    :blooming(scene) | :topping_up(scene) => :landscape(scene)
-  }
-}
-
-// Whether it's on the stage, and not paused.
-pub fn Screen.is_under_way(self) -> Bool {
-  self is not (:welcome | :studio(_, _, _) | :paused(_, _))
-}
-
-pub fn Screen.has_swatch(self) -> Bool { self is :matching(_) | :reviewing(_, _) }
-
-// Whether it's a landscape whose stare is over.
-fn Screen.can_be_held(self) -> Bool { self is :blooming(_) | :topping_up(_) }
-
-pub fn Screen.shows_landscape(self) -> Bool { self is :staring(:landscape(_)) or @can_be_held() }
-
-// The pause that follows, if this spoils the screen.
-fn Screen.pause_for(self, reason: Reason) -> Screen? {
-  is_spoiled = match reason {
-    :away => self is :resting(_) | :staring(_) | :matching(_)
-    :resized | :lost => self is :staring(_) | :matching(_)
-    :stalled => self is :staring(:trial(_)) | :matching(_)
-  }
-
-  if is_spoiled { :paused(try @subject(), reason) } else { none }
-}
-
-// How long a screen lasts, if it ends by itself.
-pub fn Screen.duration_ms(self) -> Int? {
-  match self {
-    :resting(_) => rest_ms
-    :staring(:trial(_)) => patch_stare_ms
-    :staring(:landscape(_)) => landscape_stare_ms
-    else => none
-  }
-}
-
-fn Screen.successor(self) -> Screen? {
-  match self {
-    :resting(subject) => :staring(subject)
-    :staring(:trial(trial)) => :matching(trial)
-    :staring(:landscape(scene)) => :blooming(scene)
-    else => none
   }
 }
 
@@ -306,9 +226,14 @@ fn Session.due(self, saved: [Match]) -> Screen? {
   match @screen {
     :blooming(scene) if not @holds.is_empty() => :topping_up(scene)
     :topping_up(scene) if @holds.is_empty() => :blooming(scene)
-    :resting(subject) if @age_ms >= rest_ms and not @has_picture => :paused(subject, :lost)
-    else => if @age_ms < (try @screen.duration_ms()) { none } else { @screen.successor() }
+    else => if @age_ms < (try @screen.duration_ms()) { none } else { @next_step() }
   }
+}
+
+// A step that couldn't go on without its picture doesn't begin without it either.
+fn Session.next_step(self) -> Screen? {
+  next = try @screen.successor()
+  if @has_picture { next } else { next.pause_for(:lost) else next }
 }
 
 // Asks for a screen, in place of any that was asked for before.

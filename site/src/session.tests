@@ -1,5 +1,7 @@
 import ./color { Rgb }
 import ./helpers
+import ./scene { Scene }
+import ./screens { Subject }
 
 const coral = Trial { patch: trials.patches[0] }
 const green = Trial { patch: trials.patches[1] }

@@ -2,7 +2,8 @@
 import browser
 import ./notebook
 import ./scene { Look, Scene }
-import ./session { Hold, Order, Screen, Session, Subject }
+import ./screens { Order, Screen, Subject }
+import ./session { Hold, Session }
 import ./trials { Trial }
 import ./verdicts
 import ./wake_lock

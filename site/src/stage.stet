@@ -10,7 +10,7 @@ import ./guidance { Guidance }
 import ./notebook
 import ./paths { Point }
 import ./presses
-import ./session { Screen }
+import ./screens { Screen }
 import ./sitting
 import ./stage_art
 import ./trials

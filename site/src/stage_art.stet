@@ -3,7 +3,7 @@ import ./color { Rgb }
 import ./drawing { Drawing }
 import ./eyes { FadeMs, Match }
 import ./landscape { Landscape }
-import ./session { Screen }
+import ./screens { Screen }
 import ./trial_art
 import ./trials { Trial }
 import ./verdicts { learned_eyes }

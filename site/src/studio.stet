@@ -9,7 +9,7 @@ import ./landscape { Landscape }
 import ./notebook
 import ./recipes { Recipes }
 import ./scene { Look, Place, Scene }
-import ./session { Order }
+import ./screens { Order }
 import ./sitting
 import ./trials { round_size }
 import ./verdicts { learned_eyes }
