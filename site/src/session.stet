@@ -4,15 +4,13 @@ import ./eyes { FadeMs, Match }
 import ./screens { Reason, Screen }
 import ./swatch { Swatch }
 import ./trials { Trial }
+import ./widths { Widths }
 
 pub const steady_ms = 500
 const most_behind_ms = 1000
 
 // A way of holding a landscape, to bring its paint back. A pointer is a finger or the mouse.
 pub type Hold = arrow | pointer(id: Int)
-
-// The width of the stage's picture, and the least and most that it has been since a stare began.
-data Widths { now: Size = 0, least: Size = 0, most: Size = 0 }
 
 // `painted_for` is the saved matches as they were when the screen was put up, or for a landscape
 // that has turned gray, when its stare was. `age_ms` is how long the screen has been up, to a
@@ -25,13 +23,13 @@ pub type Session {
   pub readonly queued: Screen? = none,
   pub readonly swatch: Swatch = Swatch(),
   behind_ms: Int = 0,
-  widths: Widths = Widths {},
+  widths: Widths = Widths(),
   has_picture: Bool = true,
   holds: Set<Hold> = Set(),
 }
   claim @behind_ms >= 0
   claim if @queued is some(next) { may_follow(@screen, @age_ms, next) }
-  claim if @queued is some(next) { not is_earned(next) or next is :reviewing(_, _) }
+  claim if @queued is some(next) { not is_stare_or_later(next) or next is :reviewing(_, _) }
   // Nothing flashes, since a screen is never replaced or repainted in its first half second.
   claim every method {
     if @screen != old @screen or @painted_for != old @painted_for {
@@ -40,7 +38,7 @@ pub type Session {
   }
   // A picture keeps its paints for as long as it's stared at.
   claim every method {
-    if @screen == old @screen and is_earned(@screen) { @painted_for == old @painted_for }
+    if @screen == old @screen and is_stare_or_later(@screen) { @painted_for == old @painted_for }
   }
   // What a hold brings back is what was stared at, since a viewing keeps its matches to its end.
   claim every method {
@@ -62,7 +60,7 @@ pub type Session {
     if @screen != old @screen { may_follow(old @screen, old @age_ms, @screen) }
   }
   // Only the passing of time ages or replaces a screen, so no press can shorten a rest.
-  claim every method except [advance] {
+  claim every method except [advance, change_to] {
     @screen == old @screen
       and @painted_for == old @painted_for
       and @age_ms == old @age_ms
@@ -73,9 +71,8 @@ pub type Session {
     @screen is :resting(_) or @swatch.aim == old @swatch.aim
   }
   // No press hurries its glide.
-  claim every method except [advance] { @swatch.shown == old @swatch.shown }
+  claim every method except [advance, change_to] { @swatch.shown == old @swatch.shown }
   // A stare and its ghost go on only while all their picture's widths are within 5% of the widest.
-  claim @widths.least <= @widths.now <= @widths.most
   claim if @screen is :staring(_) | :matching(_) and @queued is none {
     @widths.least * 100 >= @widths.most * 95
   }
@@ -90,17 +87,17 @@ pub type Session {
   // Whatever is pressed, a step that has been called off never leads on to the next one.
   claim every method {
     if is_called_off(old self) {
-      is_called_off(self) or (not is_earned(@screen) and @age_ms == 0)
+      is_called_off(self) or (not is_stare_or_later(@screen) and @age_ms == 0)
     }
   }
 
-// These screens count on what the eyes were doing just before.
-spec fn is_earned(screen: Screen) -> Bool {
+// A stare, or a step that follows one. These count on what the eyes were doing just before.
+spec fn is_stare_or_later(screen: Screen) -> Bool {
   screen is :staring(_) | :matching(_) | :reviewing(_, _) | :blooming(_) | :topping_up(_)
 }
 
 spec fn is_called_off(session: Session) -> Bool {
-  session.queued is some(next) and not is_earned(next)
+  session.queued is some(next) and not is_stare_or_later(next)
 }
 
 // A stare comes only after a whole rest, and the rest of a trial is about what was stared at.
@@ -118,7 +115,7 @@ spec fn may_follow(was: Screen, age_ms: Int, next: Screen) -> Bool {
 
 pub fn Session.new(first: Screen, saved: [Match]) -> Session {
   proved require first.is_free_to_enter()
-  claim not is_earned(result.screen) and result.age_ms == 0
+  claim not is_stare_or_later(result.screen) and result.age_ms == 0
 
   Session { screen: first, painted_for: saved }
 }
@@ -167,23 +164,28 @@ pub fn Session.advance(edit self, gap_ms: Size, saved: [Match]) {
   // A longer gap means that the page wasn't being shown, so most of it doesn't count.
   ms = u8(min(gap_ms, 255))
   if @is_late_with(gap_ms - ms) { @interrupt(:stalled) }
-  if @screen is :resting(_) {
-    @widths = Widths { ..@widths, least: @widths.now, most: @widths.now }
-  }
-
   if @due(saved) is some(next) {
-    if not next.can_be_held() {
-      @painted_for = saved
-      @holds.clear()
-    }
-
-    (@screen, @age_ms, @behind_ms, @queued) = (next, 0, 0, none)
+    @change_to(next, saved)
   } else {
     @age_ms = min(@age_ms + ms, eyes.longest_fade_ms)
     @behind_ms += gap_ms - ms
   }
 
-  if @screen is :resting(_) { @swatch = Swatch() } else { @swatch.glide(ms) }
+  @swatch.glide(ms)
+}
+
+// Puts up the screen that's due, and drops whatever shouldn't carry over to it.
+fn Session.change_to(edit self, next: Screen, saved: [Match]) {
+  proved require @due(saved) == next
+
+  if next is :resting(_) { @swatch = Swatch() }
+  if next is :staring(_) { @widths.forget_earlier() }
+  if not next.can_be_held() {
+    @painted_for = saved
+    @holds.clear()
+  }
+
+  (@screen, @age_ms, @behind_ms, @queued) = (next, 0, 0, none)
 }
 
 fn Session.is_late_with(self, uncounted_ms: Int) -> Bool {
@@ -327,8 +329,7 @@ pub fn Session.interrupt(edit self, reason: Reason) {
   if reason is :away { @holds.clear() }
 }
 
-// Takes the picture's new width. A ghost keeps the size of what was stared at, so it wouldn't fit
-// a picture that has grown or shrunk.
+// Takes the picture's new width.
 pub fn Session.resize(edit self, width: Size) {
   claim @widths.now == width
   spec is_near = old @widths.most * 95 <= width * 100 <= old @widths.least * 105
@@ -338,8 +339,8 @@ pub fn Session.resize(edit self, width: Size) {
     else => old @queued
   }
 
-  if width * 100 < @widths.most * 95 or width * 100 > @widths.least * 105 { @interrupt(:resized) }
-  @widths = Widths { now: width, least: min(@widths.least, width), most: max(@widths.most, width) }
+  if not @widths.are_near(width) { @interrupt(:resized) }
+  @widths.add(width)
 }
 
 // Takes word of whether the picture is on the screen. A browser wipes it when its graphics restart.
