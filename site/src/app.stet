@@ -8,6 +8,8 @@ import ./stage { Stage }
 import ./studio { Studio }
 import ./verdicts
 import ./welcome { Welcome }
+import ./keys
+import ./drags
 
 // Whichever handler does it, a match is stored only as a finished trial gave it.
 claim before notebook.add(made) {
@@ -38,7 +40,7 @@ claim never uses Session.new except [sitting.open_session]
 claim never uses Session.advance except [sitting.keep_time]
 
 // The swatch is aimed only by a key, a drag on the field or a press on the pad.
-claim never uses Session.nudge_swatch except [stage.press, stage.drag_swatch]
+claim never uses Session.nudge_swatch except [keys.press, drags.drag_swatch]
 claim never uses Session.aim_swatch except [pad.pick]
 
 view Page() {

@@ -42,6 +42,9 @@ pub fn Screen.subject(self) -> Subject? {
   }
 }
 
+// Whether it's any step of watching a landscape, or a pause in that.
+pub fn Screen.is_viewing(self) -> Bool { @subject() is some(:landscape(_)) }
+
 // Whether it's on the stage, and not paused.
 pub fn Screen.is_under_way(self) -> Bool {
   self is not (:welcome | :studio(_, _, _) | :paused(_, _))

@@ -21,6 +21,9 @@ var last_frame_ms = 0
 
 var is_visible = Window.is_visible()
 
+// How many times the viewer has gone to another tab or window.
+pub var absences = 0
+
 pub live screen = @session.screen
 pub live age_ms = @session.age_ms
 pub live is_moving_on = @session.queued is not none
@@ -77,11 +80,11 @@ task keep_screen_awake {
   wake_lock.set(@needs_wake_lock)
 }
 
-task notice_absence {
+task notice_other_tab {
   loop {
     await Window.wait_for(["visibilitychange"])
     @is_visible = Window.is_visible()
-    if not @is_visible { @session.interrupt(:away) }
+    if not @is_visible { note_absence() }
   }
 }
 
@@ -89,8 +92,13 @@ task notice_absence {
 task notice_other_window {
   loop {
     await Window.wait_for(["blur"])
-    @session.interrupt(:away)
+    note_absence()
   }
+}
+
+fn note_absence() {
+  @session.interrupt(:away)
+  @absences += 1
 }
 
 pub fn begin(subject: Subject) { @session.go(:resting(subject)) }
