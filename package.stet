@@ -4,6 +4,6 @@ stet 56 sha384:658c0ceddce032c2ec93ad0d6c2df790ca35b82e3f3ce2910de0543e517042ed5
 limits site
   may connect to self
   only site/src/wake_lock may use Fullscreen
-  only site/src/presses may use Navigation
+  only site/src/taps may use Navigation
 
 ui site/

@@ -1,5 +1,9 @@
 import widgets/dialog
+import ./drags
 import ./eyes { Eyes }
+import ./focus
+import ./keys
+import ./leftovers
 import ./notebook
 import ./pad
 import ./session { Session }
@@ -8,8 +12,6 @@ import ./stage { Stage }
 import ./studio { Studio }
 import ./verdicts
 import ./welcome { Welcome }
-import ./keys
-import ./drags
 
 // Whichever handler does it, a match is stored only as a finished trial gave it.
 claim before notebook.add(made) {
@@ -53,7 +55,13 @@ view Page() {
     Window.scroll("html", 0, 0)
   }
 
-  <div class="dark">
+  <div
+    class="dark"
+    on.mount={
+      leftovers.refuse_clicks()
+      focus.guard_from_double_clicks()
+    }
+  >
     match sitting.screen {
       :welcome => <Welcome/>
       :studio(shown, look, order) => <Studio shown={shown} look={look} order={order}/>

@@ -3,6 +3,7 @@
 import browser
 import page
 import ./canvas { Canvas }
+import ./focus
 import ./main_button
 import ./screens { Screen }
 import ./sitting
@@ -15,6 +16,7 @@ pub view Field(...div) {
     class="field"
     class.landscape={sitting.screen.is_viewing()}
     class.adjusting={sitting.is_adjusting}
+    on.mount={focus.return_on_drag(element)}
     on.pointermove={if main_button.change_in(event) is some(:pressed) { capture(event) }}
     ...
   >

@@ -1,5 +1,7 @@
 // The words and the controls under the stage's dot.
+import browser
 import ./color
+import ./focus
 import ./notebook
 import ./pad { Pad }
 import ./screens { Reason, Screen }
@@ -25,7 +27,7 @@ pub view Guidance() {
           }
         </p>
       </div>
-      <div class="row"><Buttons/></div>
+      <div class="row" on.mount={focus.return_on_answer(element)}><Buttons/></div>
     </div>
   </footer>
 }

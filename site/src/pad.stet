@@ -1,9 +1,11 @@
 // The disc of pale colors on which the swatch is chosen.
+import browser
 import math { tau }
 import ./canvas { Canvas }
 import ./color { Tint }
 import ./drags { drags }
 import ./drawing { Drawing, Line, Mark }
+import ./focus
 import ./paths
 import ./sitting
 import ./swatch { strongest }
@@ -17,6 +19,7 @@ pub view Pad() {
 
   <div
     class="pad"
+    on.mount={focus.return_on_drag(element)}
     on.pointerdown={if @dragging.begin(event) { pick(event) }}
     on.pointermove={if @dragging.follow(event) is not none { pick(event) }}
   >

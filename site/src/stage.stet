@@ -4,12 +4,14 @@ import icons { Icon }
 import notices { Notices }
 import ./color
 import ./drags { DragField }
+import ./focus
 import ./guidance { Guidance }
 import ./holds { HoldField }
 import ./keys
+import ./leftovers
 import ./notebook
-import ./presses
 import ./sitting
+import ./taps
 import ./trials
 
 pub view Stage() {
@@ -20,8 +22,9 @@ pub view Stage() {
     tabindex="-1"
     autofocus
     on.mount={
-      presses.answer_every_finger(element)
-      presses.guard_focus(element)
+      taps.answer_every_finger(element)
+      leftovers.note_fingers(element)
+      focus.guard_stage(element)
     }
     on.keydown={keys.press(event)}
     on.keyup={keys.release(event)}

@@ -97,14 +97,6 @@ test "Redo stores nothing, and shows the same color after a rest" {
   expect patch_color(tab) == hex(0xff8386) and saved_matches(tab).is_empty()
 }
 
-test "Space still works after a button has been clicked" {
-  tab = open_at(:trial, headings.ghost)
-  tab.click("It has faded")
-  wait(1s)
-  tab.press("space")
-  expect saved_matches(tab).size == 1
-}
-
 test "stopping a stare and starting again doesn't skip the rest" {
   tab = open_at(:trial, headings.stare)
   tab.press("escape")

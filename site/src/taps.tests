@@ -2,8 +2,8 @@ import test_tabs { BrowserTab, css, wait }
 import ./color { hex }
 import ./headings
 import ./helpers {
-  heading, leave_window, mark_fade, match_rows, open_at, open_page, phone, picture, reach,
-  saved_ghosts, saved_matches, sky_color, slip,
+  heading, mark_fade, match_rows, open_at, phone, picture, reach, saved_ghosts, saved_matches,
+  sky_color, slip,
 }
 
 with test_tabs
@@ -127,79 +127,4 @@ test "a finger that's part of a pinch presses nothing, though its button stays u
   tab.finger_up()
   wait(1s)
   expect heading(tab) == title
-}
-
-fn tab_to(tab: BrowserTab, button: Str) {
-  while not tab.is_focused(button) { tab.press("tab") }
-}
-
-test "after a double click on It has faded, Space keeps the match, unless Tab has reached Redo" {
-  set_time_limit(120s)
-  (width, height) = each((600, 800), (1280, 500))
-  tab = open_at(:trial, headings.ghost, window: (width, height))
-  for _ in 0..6 { tab.press("left") }
-  box = tab.bounding_box("It has faded")
-  tab.point_at("It has faded", box.width * 0.9, box.height / 2.0)
-  for _ in 0..2 {
-    tab.pointer_down()
-    tab.pointer_up()
-    wait(200ms)
-  }
-
-  wait(2s)
-  wants_redo = each(false, true)
-  if wants_redo { tab_to(tab, "Redo") }
-  tab.press("space")
-  reach(tab, headings.rest)
-  expect saved_ghosts(tab) == if wants_redo { [] } else { [hex(0x8db8af)] }
-  expect tab.is_visible(if wants_redo { "Ghost 1 of 6" } else { "Ghost 2 of 6" })
-}
-
-test "a press that's answered gives Space back to the stage, wherever the focus was" {
-  set_time_limit(120s)
-  tab = open_at(:trial, headings.ghost)
-  tab_to(tab, "Stop")
-  tab.click("It has faded")
-  wait(1s)
-  match each("nothing more", "a drag", "the disc", "coming back by the words") {
-    "a drag" => {
-      tab_to(tab, "Redo")
-      tab.click(css(".dot"))
-    }
-    "the disc" => {
-      tab_to(tab, "Redo")
-      tab.click(css(".pad"))
-    }
-    "coming back by the words" => {
-      leave_window(tab)
-      tab.click(css("h1"))
-    }
-    else => {}
-  }
-
-  tab.press("space")
-  expect saved_matches(tab).size == 1
-}
-
-test "a finger that's lifted after its screen has gone presses nothing on the next" {
-  set_time_limit(120s)
-  tab = open_page(matches: slip, has_touch: true)
-  button = tab.bounding_box("Watch it bloom")
-  tab.click("Watch it bloom")
-  reach(tab, headings.gray)
-  box = tab.bounding_box(picture)
-  tab.finger_down(picture, button.x + 20.0 - box.x, button.y + 20.0 - box.y)
-  tab.press("escape")
-  reach(tab, headings.studio)
-  tab.finger_up()
-  wait(1s)
-  expect heading(tab) == headings.studio and tab.is_focused(css("main"))
-
-  tab.tap("Match 6 more ghosts")
-  reach(tab, headings.ghost)
-  tab.finger_down("It has faded", 20.0, 20.0)
-  mark_fade(tab)
-  tab.finger_up()
-  wait(1s)
-  expect heading(tab).starts_with("It lasted") and saved_matches(tab) == slip
 }
