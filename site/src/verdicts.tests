@@ -74,7 +74,7 @@ fn made_up(seed: u32) -> List<Match> {
   matches
 }
 
-// The rule in the ticket's words. It goes by angles and lengths, where the code multiplies out.
+// The rule in the README's words. It goes by angles and lengths, where the code multiplies out.
 fn plain_verdicts(matches: [Match]) -> List<Verdict> {
   hued = matches.filter(it => it.stared_at != color.neutral)
   matches.map(matched => {
