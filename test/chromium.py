@@ -173,7 +173,7 @@ class Mouse:
 
 @contextlib.contextmanager
 def tabs():
-    """Gives a function that opens the page in a new tab, with any script and matches to start."""
+    """Gives a function that opens the page in a new tab, after any setup script and matches."""
     signal.signal(signal.SIGALRM, lambda *_: sys.exit("The page never got to the next screen."))
     signal.alarm(240)
     names = [os.environ.get("CHROME_PATH"), os.environ.get("CHROME"), "chromium", "google-chrome"]

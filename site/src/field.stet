@@ -30,7 +30,7 @@ pub view Field(...div) {
   </div>
 }
 
-// The field follows a press off its edge, and Stet sees to that only for a mouse's first button.
+// Another button may have gone down outside the field, which then wouldn't follow the mouse off it.
 fn capture(event: PointerEvent) {
   under = browser.event_of(event.handle)?.target?.as<Element>() else return
   under.set_pointer_capture(event.id)
